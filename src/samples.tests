@@ -1,0 +1,15 @@
+// Values that the tests of several modules share.
+import addr
+import ./flow { Header }
+import ./sampling { SecretKey }
+
+pub const test_key_hex = "000102030405060708090a0b0c0d0e0f"
+pub const test_key: SecretKey = [0, 1, 2, 3, 4, 5, 6, 7, 8, 9, 10, 11, 12, 13, 14, 15]
+
+pub fn tcp(source: Str, destination: Str) -> Header {
+  Header {
+    protocol: :tcp,
+    source: addr.parse_endpoint(source) else panic("the source isn't an endpoint"),
+    destination: addr.parse_endpoint(destination) else panic("the destination isn't an endpoint"),
+  }
+}
