@@ -1,0 +1,84 @@
+// The lines that pass between the supervisor and a capture child. Each ends with a newline.
+//
+// The supervisor writes one line to the child's standard input, and closes that to stop it:
+//
+//     setup KEY RATE FIRST_NUMBER
+//
+// The child writes `ready`, and then batches of `flow` lines, each followed by an `until`:
+//
+//     ready TIME
+//     flow NUMBER PROTOCOL SOURCE DESTINATION PACKETS BYTES
+//     until TIME
+//
+// A TIME is in milliseconds since 1970.
+import addr
+import codec
+import ./flow { Header, Protocol }
+import ./sampling { Rate, Sampler }
+
+// The longest valid line, with two IPv6 endpoints and the largest numbers, is well below this.
+pub const max_line_bytes = 512
+
+pub type Count = Int where it >= 0
+
+// An interface's flow lines are numbered from 1, and a restarted child carries on the numbering.
+pub type LineNumber = Int where it >= 1
+
+pub data Setup { sampler: Sampler, first_number: LineNumber }
+
+// The traffic that went one way in one batch. It isn't a running total.
+pub data FlowLine { number: LineNumber, header: Header, packets: Count, bytes: Count }
+
+pub type Message =
+  | ready(Moment)  // The child has been capturing since then.
+  | flow(FlowLine)
+  | until(Moment)  // All that the child sampled before then has been written.
+
+// This holds the secret key, so it's only for a child's standard input.
+pub fn Setup.line(self) -> Text {
+  "setup {codec.hex(@sampler.key)} {@sampler.rate} {@first_number}\n"
+}
+
+pub fn Message.line(self) -> Text {
+  match self {
+    :ready(time) => "ready {time.ms()}\n"
+    :until(time) => "until {time.ms()}\n"
+    :flow(line) => {
+      Header { protocol, source, destination } = line.header
+      "flow {line.number} {protocol.name} {source} {destination} {line.packets} {line.bytes}\n"
+    }
+  }
+}
+
+pub fn parse_setup(line: [u8]) -> Setup? {
+  ["setup", key, rate, first_number] = (try line.utf8()).split(' ').list() else return none
+  Setup {
+    sampler: Sampler {
+      key: try sampling.key_from_hex(key),
+      rate: try Rate.of(try parse_count(rate)),
+    },
+    first_number: try LineNumber.of(try parse_count(first_number)),
+  }
+}
+
+pub fn parse_message(line: [u8]) -> Message? {
+  match (try line.utf8()).split(' ').list() {
+    ["ready", time] => :ready(try parse_time(time))
+    ["until", time] => :until(try parse_time(time))
+    ["flow", number, protocol, source, destination, packets, bytes] => :flow(FlowLine {
+      number: try LineNumber.of(try parse_count(number)),
+      header: Header {
+        protocol: try Protocol.from_name(protocol),
+        source: try addr.parse_endpoint(source),
+        destination: try addr.parse_endpoint(destination),
+      },
+      packets: try parse_count(packets),
+      bytes: try parse_count(bytes),
+    })
+    else => none
+  }
+}
+
+fn parse_count(digits: Str) -> Count? { Count.of(try digits.parse_digits(10)) }
+
+fn parse_time(text: Str) -> Moment? { Moment.checked_from_ms(try text.to_int()) }
