@@ -13,3 +13,5 @@ pub fn tcp(source: Str, destination: Str) -> Header {
     destination: addr.parse_endpoint(destination) else panic("the destination isn't an endpoint"),
   }
 }
+
+pub fn at(ms: Int) -> Moment { Moment.from_ms(ms) }
