@@ -1,0 +1,98 @@
+// The simulated capture child. It samples one interface's traffic, and writes it as flow lines.
+import error
+import io
+import tasks
+import ./flow { Header }
+import ./lines { Count, FlowLine, LineNumber, Message }
+import ./sampling { Sampler }
+import ./wire { Traffic }
+
+const batch_interval = 200ms
+const crash_exit_code: u8 = 70
+
+pub type CrashInterval = Duration where it >= 1ms
+
+pub data Simulation { traffic: Traffic, crash_every: CrashInterval? }
+
+data Tally { packets: Count = 0, bytes: Count = 0 }
+
+type Capture {
+  interface: Text,
+  traffic: Traffic,
+  sampler: Sampler,
+  next_number: LineNumber,
+  next_ms: Int,  // The first millisecond whose packets haven't been written.
+}
+
+// Runs until standard input is closed, or until the simulated crash, and returns the exit code.
+pub fn run(interface: Str, simulation: Simulation) -> u8 {
+  setup_line = io.read_stdin_line(lines.max_line_bytes) else fail error.other("no setup line")
+  setup = lines.parse_setup(setup_line) else fail error.other("the setup line is malformed")
+
+  start = Clock.now()
+  started = Clock.monotonic()
+  lifetime = draw_lifetime(simulation.crash_every)
+  var capture = Capture {
+    interface,
+    traffic: simulation.traffic,
+    sampler: setup.sampler,
+    next_number: setup.first_number,
+    next_ms: start.ms(),
+  }
+
+  io.write_stdout(Message.ready(start).line())
+  loop {
+    is_last = wait_for_stop(batch_interval)
+    now = Clock.now()
+
+    // The traffic follows the steady clock, so that setting the date doesn't invent any.
+    age = Clock.monotonic() - started
+    batch = capture.flow_lines((start + age).ms()) + Message.until(now).line()
+    if age >= lifetime {
+      // A crash can cut the output anywhere, even in the middle of a number.
+      io.write_stdout(batch.bytes[..Random.below(batch.size)])
+      return crash_exit_code
+    }
+
+    io.write_stdout(batch)
+    if is_last { return 0 }
+  }
+}
+
+fn draw_lifetime(average: CrashInterval?) -> Duration {
+  interval = average else return forever
+  Duration.from_ms(Random.below((interval * 2).ms()))
+}
+
+// Returns true if standard input ends within that time.
+fn wait_for_stop(time: Duration) -> Bool {
+  match tasks.limit_waits(time, () => Stdin.read(lines.max_line_bytes)) {
+    :closed => true
+    :timed_out => false
+    :ok(_) => fail error.other("there's more input after the setup line")
+    :canceled | :failed(_) | :malformed => fail error.other("standard input can't be read")
+  }
+}
+
+// Returns a line for each direction of each sampled flow that had traffic before `end_ms`.
+fn Capture.flow_lines(edit self, end_ms: Int) -> Text {
+  var tallies = Map<Header, Tally>()
+  for ms in @next_ms..end_ms {
+    for packet in @traffic.packets(@interface, ms) {
+      if not @sampler.keeps(packet.header) { continue }
+      edit tally = tallies.get_or_insert(packet.header, Tally {})
+      tally.packets += 1
+      tally.bytes += packet.bytes
+    }
+  }
+
+  @next_ms = end_ms
+  var text = ""
+  for header, tally in tallies {
+    line = FlowLine { number: @next_number, header, packets: tally.packets, bytes: tally.bytes }
+    text.add(Message.flow(line).line())
+    @next_number += 1
+  }
+
+  text
+}
