@@ -1,0 +1,113 @@
+// One interface, and what the supervisor knows of its child. This decides what the child's output
+// means and when to start another, and the supervisor handles the processes.
+import backoff
+import streams { LineReader }
+import system
+import ./coverage { Cause, Coverage }
+import ./ledger { Ledger }
+import ./lines { Count, Message }
+
+const first_restart_delay = 100ms
+const longest_restart_delay = 5s
+
+pub type Child =
+  | due(start_at: MonotonicTime)
+  | running
+  | abandoned  // It misbehaved, so it has to be killed, and the rest of its output is ignored.
+  | stopped    // It finished its last batch when it was asked to.
+
+pub type Shard {
+  pub readonly interface: Text,
+  pub readonly child: Child,
+  pub readonly coverage: Coverage,
+  pub readonly repeated_lines: Count = 0,
+  failures: Count = 0,  // How many children have ended since a batch was last completed.
+  reader: LineReader,
+}
+  // An interface is never taken to be capturing while it waits for another child.
+  claim if @child is :due(_) { @coverage.state is not :capturing }
+  claim if @child is :abandoned { @coverage.state is :down(_) }
+
+pub fn Shard.new(interface: Text, started: Moment, now: MonotonicTime) -> Shard {
+  Shard {
+    interface,
+    child: :due(now),
+    coverage: Coverage.new(started),
+    reader: LineReader.new(lines.max_line_bytes),
+  }
+}
+
+pub fn Shard.child_started(edit self) {
+  require @child is :due(_)
+
+  // This drops any line that the last child left unfinished. It may look valid, with a short
+  // number.
+  @reader = LineReader.new(lines.max_line_bytes)
+  @child = :running
+}
+
+// Handles a piece of the child's output, which may end anywhere.
+pub fn Shard.read(edit self, edit ledger: Ledger, take output: List<u8>) {
+  while @child is :running {
+    has_line = @reader.next_from_buffer(edit output, false) catch _ { return @abandon(:bad_line) }
+    if not has_line { return }
+    message = lines.parse_message(@reader.line()) else return @abandon(:bad_line)
+    @handle(edit ledger, message)
+  }
+}
+
+fn Shard.handle(edit self, edit ledger: Ledger, message: Message) {
+  require @child is :running
+
+  // Only a flow line changes a total, so a gap adds nothing.
+  claim if message is not :flow(_) { identical(ledger, old ledger) }
+
+  is_capturing = @coverage.state is :capturing
+  match message {
+    :ready(time) if not is_capturing => {
+      if @coverage.state is :down(_) {
+        Log.line("{@interface}: gap from {@coverage.until} ended at {time}")
+      }
+
+      @coverage.resume(time)
+    }
+    :until(time) if is_capturing => {
+      @coverage.confirm(time)
+      @failures = 0
+    }
+    :flow(line) if is_capturing => match ledger.add(@interface, line) {
+      :counted => {}
+      :repeated => @repeated_lines += 1
+      :skips_ahead => @abandon(:missing_lines)
+    }
+    :ready(_) | :until(_) | :flow(_) => @abandon(:bad_line)
+  }
+}
+
+fn Shard.abandon(edit self, cause: Cause) {
+  @record_gap(cause)
+  @child = :abandoned
+}
+
+// Call this once all of the child's output has been read.
+pub fn Shard.child_ended(edit self, cause: Cause, was_asked_to_stop: Bool, now: MonotonicTime) {
+  // Unless the child stopped as it was asked to, a gap is open and a restart is due soon.
+  claim (@child is :stopped and was_asked_to_stop and cause is :exited(0))
+    or (@coverage.state is :down(_) and @child is :due(time) and time - now <= 5s)
+  claim @coverage.until == old @coverage.until
+  claim @coverage.closed_gaps == old @coverage.closed_gaps
+
+  if was_asked_to_stop and cause is :exited(0) and @coverage.state is :capturing {
+    @child = :stopped
+    return
+  }
+
+  if @child is not :abandoned { @record_gap(cause) }
+  @failures += 1
+  @child = :due(now + backoff.delay_after(@failures, first_restart_delay, longest_restart_delay))
+}
+
+fn Shard.record_gap(edit self, cause: Cause) {
+  @coverage.interrupt(cause)
+  Log.line("{@interface}: gap from {@coverage.until}: {system.unquoted_line(cause.describe())}")
+}

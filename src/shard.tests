@@ -1,0 +1,98 @@
+import system { FakeLog }
+import ./coverage { Gap }
+import ./ledger { Total }
+import ./samples { at }
+
+with Log = FakeLog.new()
+
+type Rig { shard: Shard, ledger: Ledger, now: MonotonicTime }
+
+fn Rig.new() -> Rig {
+  now = Clock.monotonic()
+  var shard = Shard.new("eth0", at(0), now)
+  shard.child_started()
+  Rig { shard, ledger: Ledger.new(), now }
+}
+
+fn Rig.write(edit self, output: [u8]) { @shard.read(edit @ledger, output) }
+
+// Ends the child and starts the next. Returns the delay that the shard asked for.
+fn Rig.restart(edit self, cause: Cause = :killed(9)) -> Duration {
+  @shard.child_ended(cause, false, @now)
+  :due(time) = @shard.child else panic("no restart is due")
+  @shard.child_started()
+  time - @now
+}
+
+fn Rig.bytes(self) -> i128 { @ledger.totals.values().sum(total => total.bytes) }
+fn Rig.gaps(self) -> List<Gap> { @shard.coverage.gaps(at(999)) }
+
+fn flow(number: Int, bytes: Int) -> Text { "flow {number} tcp 10.0.0.1:1 10.0.0.2:2 1 {bytes}\n" }
+
+test "output may be split anywhere" {
+  output = "ready 1\n{flow(1, 100)}{flow(2, 2000)}until 200\n"
+  split = each(0..=output.size)
+  var rig = Rig()
+  rig.write(output[..split])
+  rig.write(output[split..])
+  expect rig.bytes() == 2100 and rig.shard.coverage.until == at(200) and rig.gaps().is_empty()
+}
+
+test "wherever a crash cuts a batch, just its whole lines count, and the gap covers the rest" {
+  line = flow(2, 2000)
+  batch = "{line}until 400\n"
+  cut = each(0..batch.size)
+  var rig = Rig()
+  rig.write("ready 1\n{flow(1, 100)}until 200\n{batch[..cut]}")
+  _ = rig.restart()
+  rig.write("ready 600\n{flow(rig.ledger.next_number("eth0"), 30)}")
+  expect rig.bytes() == if cut >= line.size { 2130 } else { 130 }
+  expect rig.gaps() == [Gap { start: at(200), end: at(600), cause: :killed(9) }]
+}
+
+test "lines that a restarted child writes again aren't counted again" {
+  var rig = Rig()
+  rig.write("ready 1\n{flow(1, 100)}{flow(2, 20)}")
+  _ = rig.restart()
+  rig.write("ready 600\n{flow(1, 100)}{flow(2, 20)}{flow(3, 3)}")
+  expect rig.bytes() == 123 and rig.shard.repeated_lines == 2
+}
+
+test "a child that misbehaves is abandoned, and a gap covers what it writes afterward" {
+  (output, cause): (Text, Cause) = each(
+    ("nonsense\n", :bad_line),
+    ("x".repeat(2000) + "\n", :bad_line),
+    ("ready 300\n", :bad_line),
+    (flow(3, 7), :missing_lines),
+  )
+  var rig = Rig()
+  rig.write("ready 1\n{flow(1, 100)}until 200\n{output}{flow(2, 20)}until 400\n")
+  expect rig.shard.child is :abandoned and rig.bytes() == 100
+  expect rig.gaps() == [Gap { start: at(200), end: at(999), cause }]
+}
+
+test "a child has to be ready before it writes anything else" {
+  var rig = Rig()
+  rig.write(each(flow(1, 100), "until 200\n"))
+  expect rig.bytes() == 0 and rig.gaps() == [Gap { start: at(0), end: at(999), cause: :bad_line }]
+}
+
+test "only a clean exit that was asked for leaves no gap" {
+  code = each(0, 1)
+  was_asked = each(false, true)
+  was_ready = each(false, true)
+  var rig = Rig()
+  if was_ready { rig.write("ready 1\nuntil 200\n") }
+  rig.shard.child_ended(:exited(code), was_asked, rig.now)
+  expect rig.gaps().is_empty() == (code == 0 and was_asked and was_ready)
+}
+
+test "restarts slow down until a child completes a batch" {
+  var rig = Rig()
+  for delay in [100ms, 200ms, 400ms, 800ms, 1600ms, 3200ms, 5s, 5s] {
+    expect rig.restart() == delay
+  }
+
+  rig.write("ready 1\nuntil 200\n")
+  expect rig.restart() == 100ms
+}
