@@ -1,12 +1,33 @@
+// flowsup run INTERFACE... [OPTIONS]
 // flowsup capture INTERFACE [OPTIONS]
 import cli
 import io
+import settings
+import sockets
 import ./capture { CrashInterval, Simulation }
+import ./sampling { Rate, Sampler, SecretKey }
+import ./supervisor
 import ./wire { FlowCount, PacketRate, Traffic }
 
 // Samples the traffic on several interfaces, and merges it into one flow report.
 type Command =
-  | capture(interface: Text, SimulationOptions)  // be one capture child
+  | run(interfaces: Interfaces, RunOptions)  // supervise one capture child for each interface
+  | capture(interface: Interface, SimulationOptions)  // be one such child
+
+// A name is one word in a report, so it can't be blank or hold a space or a control character.
+type Interface = Text where is_one_word(it), "has to be one word"
+
+// An interface that was named twice would have its traffic counted twice.
+type Interfaces = List<Interface>
+  where it.size > 0, Set.of(it).size == it.size, "can't name one twice"
+
+type Interval = Duration where it > 0s
+
+data RunOptions {
+  rate: Rate = 4,       // sample one flow in N
+  duration: Interval?,  // stop after this long, and not only at Ctrl-C or SIGTERM
+  simulated: SimulationOptions,
+}
 
 data SimulationOptions {
   flows: FlowCount = 40,        // how many flows the simulated network has
@@ -15,7 +36,12 @@ data SimulationOptions {
 }
 
 Command is cli.Cli
+RunOptions is cli.Cli { duration as "--for" }
 SimulationOptions is cli.Cli
+
+fn is_one_word(name: Str) -> Bool {
+  not name.is_empty() and name.chars.all(c => not c.is_space() and not c.is_unsafe_to_print())
+}
 
 fn SimulationOptions.simulation(self) -> Simulation {
   Simulation {
@@ -24,9 +50,31 @@ fn SimulationOptions.simulation(self) -> Simulation {
   }
 }
 
+// Returns the operator's key, or a new one if they gave none. Returns none if theirs is malformed.
+fn sampling_key() -> SecretKey? {
+  secret = settings.secret("FLOWSUP_KEY") else return sampling.key_from_bytes(Random.bytes(16))
+  sampling.key_from_hex(secret.expose())
+}
+
+fn supervise(interfaces: List<Text>, given: RunOptions) -> u8 {
+  key = sampling_key() else return io.report(2, "flowsup: FLOWSUP_KEY has to be 32 hex digits")
+  options = supervisor.Options {
+    interfaces,
+    sampler: Sampler { key, rate: given.rate },
+    simulation: given.simulated.simulation(),
+    duration: given.duration else forever,
+  }
+
+  report = sockets.receive_signals([:int, :term, :hup], signals => supervisor.run(options, signals))
+  io.write_stdout(report) catch e { return io.report(1, "flowsup: the report was lost: {e}") }
+
+  0
+}
+
 fn main() -> u8 {
   command = cli.read<Command>("flowsup") catch e { return cli.report(e) }
   match command {
+    :run(interfaces, options) => supervise(interfaces, options)
     :capture(interface, options) => capture.run(interface, options.simulation()) catch e {
       io.report(1, "flowsup: capture on {interface}: {e}")
     }

@@ -50,3 +50,15 @@ test "a child captures nothing without a key, and doesn't repeat a bad one" with
     expect run_command("capture eth0").exit_code == 1
   })
 }
+
+test "a wrong command line or key starts nothing" with scenarios {
+  with_tool(() => {
+    for arguments in ["run", "run eth0 eth0", "run eth0 --rate 0", "run eth0 --for 0s"] {
+      result = run_command(arguments)
+      expect result.exit_code == 2 and result.stdout == ""
+    }
+
+    expect run_command("FLOWSUP_KEY=secret run eth0")
+      == CommandResult { exit_code: 2, stderr: "flowsup: FLOWSUP_KEY has to be 32 hex digits\n" }
+  })
+}

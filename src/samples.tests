@@ -15,3 +15,9 @@ pub fn tcp(source: Str, destination: Str) -> Header {
 }
 
 pub fn at(ms: Int) -> Moment { Moment.from_ms(ms) }
+
+// Returns the words of each row of a report's table, without its headings.
+pub fn rows_of(report: Str, title: Str) -> List<List<Text>> {
+  (_, some(rest)) = report.cut_text("\n{title}\n") else panic("the report has no {title}")
+  rest.cut_text("\n\n").0.lines()[1..].map(line => line.words().map(word => copy word))
+}

@@ -3,6 +3,7 @@
 import backoff
 import streams { LineReader }
 import system
+import time
 import ./coverage { Cause, Coverage }
 import ./ledger { Ledger }
 import ./lines { Count, Message }
@@ -64,15 +65,15 @@ fn Shard.handle(edit self, edit ledger: Ledger, message: Message) {
 
   is_capturing = @coverage.state is :capturing
   match message {
-    :ready(time) if not is_capturing => {
+    :ready(ready) if not is_capturing => {
       if @coverage.state is :down(_) {
-        Log.line("{@interface}: gap from {@coverage.until} ended at {time}")
+        log_gap(@interface, @coverage.until, " ended at {time.format_ms(ready)}")
       }
 
-      @coverage.resume(time)
+      @coverage.resume(ready)
     }
-    :until(time) if is_capturing => {
-      @coverage.confirm(time)
+    :until(until) if is_capturing => {
+      @coverage.confirm(until)
       @failures = 0
     }
     :flow(line) if is_capturing => match ledger.add(@interface, line) {
@@ -93,7 +94,7 @@ fn Shard.abandon(edit self, cause: Cause) {
 pub fn Shard.child_ended(edit self, cause: Cause, was_asked_to_stop: Bool, now: MonotonicTime) {
   // Unless the child stopped as it was asked to, a gap is open and a restart is due soon.
   claim (@child is :stopped and was_asked_to_stop and cause is :exited(0))
-    or (@coverage.state is :down(_) and @child is :due(time) and time - now <= 5s)
+    or (@coverage.state is :down(_) and @child is :due(start_at) and start_at - now <= 5s)
   claim @coverage.until == old @coverage.until
   claim @coverage.closed_gaps == old @coverage.closed_gaps
 
@@ -109,5 +110,9 @@ pub fn Shard.child_ended(edit self, cause: Cause, was_asked_to_stop: Bool, now: 
 
 fn Shard.record_gap(edit self, cause: Cause) {
   @coverage.interrupt(cause)
-  Log.line("{@interface}: gap from {@coverage.until}: {system.unquoted_line(cause.describe())}")
+  log_gap(@interface, @coverage.until, ": {cause.describe()}")
+}
+
+fn log_gap(interface: Str, start: Moment, news: Str) {
+  Log.line(system.unquoted_line("{interface}: gap from {time.format_ms(start)}{news}"))
 }

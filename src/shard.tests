@@ -19,9 +19,9 @@ fn Rig.write(edit self, output: [u8]) { @shard.read(edit @ledger, output) }
 // Ends the child and starts the next. Returns the delay that the shard asked for.
 fn Rig.restart(edit self, cause: Cause = :killed(9)) -> Duration {
   @shard.child_ended(cause, false, @now)
-  :due(time) = @shard.child else panic("no restart is due")
+  :due(start_at) = @shard.child else panic("no restart is due")
   @shard.child_started()
-  time - @now
+  start_at - @now
 }
 
 fn Rig.bytes(self) -> i128 { @ledger.totals.values().sum(total => total.bytes) }

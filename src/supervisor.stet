@@ -1,0 +1,154 @@
+// The event loop. It owns the children, the shards and the ledger, so nothing is shared.
+import children { Children }
+import exec { any_argument }
+import sockets { SignalQueue }
+import tasks
+import ./capture { Simulation }
+import ./coverage { Cause }
+import ./ledger { Ledger }
+import ./lines { Setup }
+import ./report { Heading }
+import ./sampling { Sampler }
+import ./shard { Shard }
+
+// How long a child has to write its last batch, once it's asked to stop.
+const stop_grace = 5s
+
+pub data Options {
+  interfaces: List<Text>,
+  sampler: Sampler,
+  simulation: Simulation,
+  duration: Duration,
+}
+
+type Supervisor {
+  options: Options,
+  started: Moment,
+  shards: List<Shard>,
+  processes: Children<Int>,  // A child's key is the index of its shard.
+  ledger: Ledger,
+  is_stopping: Bool = false,
+}
+
+// Captures until the duration is over or a signal arrives, and returns the final report.
+pub fn run(options: Options, signals: SignalQueue) -> Text {
+  started = Clock.now()
+  now = Clock.monotonic()
+  var supervisor = Supervisor {
+    options,
+    started,
+    shards: options.interfaces.map(interface => Shard.new(interface, started, now)),
+    processes: Children<Int>.new(lines.max_line_bytes),
+    ledger: Ledger.new(),
+  }
+
+  supervisor.supervise(now + options.duration, signals)
+  supervisor.stop_children()
+  supervisor.report()
+}
+
+fn Supervisor.supervise(edit self, end: MonotonicTime, signals: SignalQueue) {
+  while Clock.monotonic() < end {
+    @start_due_children()
+    time_left = min(end, @next_deadline()) - Clock.monotonic()
+    (_, signal) = tasks.race(() => @processes.wait(), () => signals.next(wait: time_left))
+    @handle_events()
+    if signal is not none { return }
+  }
+}
+
+// Returns when there will next be something to do, even if no child writes or exits.
+fn Supervisor.next_deadline(self) -> MonotonicTime {
+  var deadline = MonotonicTime.distant_future()
+  for shard in @shards {
+    if shard.child is :due(time) { deadline = min(deadline, time) }
+  }
+
+  deadline
+}
+
+fn Supervisor.start_due_children(edit self) {
+  for index in 0..@shards.size {
+    if @shards[index].child is :due(time) and time <= Clock.monotonic() { @start_child(index) }
+  }
+}
+
+fn Supervisor.start_child(edit self, index: Int) {
+  edit shard = @shards[index]
+  start_options = exec.Start {
+    input: :pipe,
+    output: :pipe,
+    error: :inherit,
+    group: :new_group,  // Ctrl-C mustn't reach a child, or it would lose its last batch.
+    input_permit: exec.any_input(),
+  }
+
+  started = exec.start(capture_command(shard.interface, @options.simulation), start_options)
+  if not @processes.add(index, started) { panic("a child is only due once the last one has ended") }
+  shard.child_started()
+
+  // The key goes through a pipe, since anyone can read a command line. If the child didn't start,
+  // its input is closed, and its `exited` event says why.
+  setup = Setup { sampler: @options.sampler, first_number: @ledger.next_number(shard.interface) }
+  if @processes.send(index, setup.line()) is :full { panic("a new child has no input queued") }
+}
+
+fn capture_command(interface: Str, simulation: Simulation) -> Command {
+  flows = simulation.traffic.flows
+  packets = simulation.traffic.packets_per_second
+  crash_every: List<Text> = if simulation.crash_every is some(time) {
+    ["{time.ms()}ms"]
+  } else {
+    []
+  }
+
+  "/proc/self/exe capture --flows {flows} --packets {packets} --crash-every={any_argument(crash_every)} -- {any_argument(interface)}"
+}
+
+fn Supervisor.handle_events(edit self) {
+  while @processes.next() is some(event) {
+    match take event {
+      :output(index, bytes) => {
+        @shards[index].read(edit @ledger, bytes)
+        if @shards[index].child is :abandoned { @processes.stop(index) }
+      }
+      :exited(index, result) => {
+        @shards[index].child_ended(cause_of(result.status), @is_stopping, Clock.monotonic())
+      }
+      :error(_, _) | :writable(_) => panic("errors aren't piped, and the input is never full")
+    }
+  }
+}
+
+fn cause_of(status: exec.ExitStatus) -> Cause {
+  match status {
+    :exited(code) => :exited(code)
+    :killed(signal) => :killed(signal)
+    :not_runnable => :not_started("it isn't a program")
+    :failed(reason) => :not_started("{reason}")
+    :timed_out => :did_not_stop
+    // Only an abandoned child is canceled, and its gap has a cause already.
+    :canceled => :killed(9)
+    :needs_terminal => :went_silent  // The terminal has suspended it.
+    :too_large => panic("a child's output has no limit")
+  }
+}
+
+// Asks every child for its last batch, and reads until all of them have ended.
+fn Supervisor.stop_children(edit self) {
+  @is_stopping = true
+  for index in 0..@shards.size {
+    @processes.close(index)
+    @processes.set_time_limit(index, stop_grace)
+  }
+
+  while not @processes.is_empty() {
+    @processes.wait()
+    @handle_events()
+  }
+}
+
+fn Supervisor.report(self) -> Text {
+  heading = Heading { started: @started, now: Clock.now(), rate: @options.sampler.rate }
+  report.render(heading, @ledger, @shards)
+}

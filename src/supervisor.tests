@@ -1,0 +1,103 @@
+// These tests run the event loop on scripted children, in simulated time.
+import exec { FakeExec, FakeStreams, Script, ScriptStep, Scripts }
+import sockets { FakeSignals }
+import system { FakeLog }
+import ./samples { rows_of, test_key, test_key_hex }
+import ./wire { Traffic }
+
+with Exec, Scripts = FakeExec.new(),
+  Net = FakeStreams.new(),
+  Signals = FakeSignals.new(),
+  Log = FakeLog.new()
+
+fn run_for(duration: Duration, interfaces: List<Text> = ["eth0"]) -> Text {
+  options = Options {
+    interfaces,
+    sampler: Sampler { key: test_key, rate: 4 },
+    simulation: Simulation {
+      traffic: Traffic { flows: 1, packets_per_second: 1 },
+      crash_every: none,
+    },
+    duration,
+  }
+
+  sockets.receive_signals([:term], signals => run(options, signals))
+}
+
+fn next_child(interface: Str, steps: List<ScriptStep>, code: Int = 0) {
+  script = Script { steps: [ScriptStep.read_until("\n")] + steps, code }
+  Exec.register_once("/proc/self/exe", script, [interface])
+}
+
+fn flow(number: Int, bytes: Int) -> Text { "flow {number} tcp 10.0.0.1:1 10.0.0.2:2 1 {bytes}\n" }
+fn total_bytes(report: Str) -> List<Text> { rows_of(report, "Flows").map(row => row[4]) }
+
+// Returns each gap as its start and end in seconds, and its cause.
+fn gaps(report: Str, interface: Str) -> List<Text> {
+  rows_of(report, "Gaps on {interface}")
+    .map(row => row[1..].join(" ").replace("1970-01-01T00:00:", "").replace(".000Z", ""))
+}
+
+test "a gap is recorded before its crashed child is restarted" {
+  next_child("eth0", [:stdout("ready 0\nuntil 1000\n")], code: 70)
+  next_child("eth0", [:stdout("ready 2000\nuntil 3000\n")], code: 71)
+  next_child("eth0", [:stdout("ready 4000\n"), :read_to_end])
+  report = run_for(5s)
+
+  expect Exec.spawn.calls.size == 3
+
+  // At each start, there's a recorded gap for each child that came before.
+  expect before Exec.spawn(_, _) {
+    recorded = Log.line.calls.count(call => "{call.args.s}".contains("exited with code"))
+    recorded == Exec.spawn.calls.count(call => call.end_index is not none)
+  }
+
+  expect gaps(report, "eth0") == ["01 02 exited with code 70", "03 04 exited with code 71"]
+}
+
+test "every child gets the same key through its input, and a restarted one its next line number" {
+  next_child("eth0", [:stdout("ready 0\n{flow(1, 100)}{flow(2, 20)}")], code: 70)
+  next_child("eth1", [:stdout("ready 0\n{flow(1, 4000)}"), :read_to_end])
+  next_child("eth0", [:stdout("ready 1000\n{flow(2, 20)}{flow(3, 3)}"), :read_to_end])
+  report = run_for(5s, ["eth0", "eth1"])
+
+  for child, number in [1, 1, 3] {
+    expect Exec.stdin_of(child) == "setup {test_key_hex} 4 {number}\n"
+  }
+
+  expect total_bytes(report) == ["4123"] and gaps(report, "eth1").is_empty()
+  for text in [report, "{Exec.calls}", Log.lines.join("\n")] {
+    expect not text.contains(test_key_hex)
+  }
+}
+
+test "an interface whose child can't start is one gap, and the others carry on" {
+  Exec.register("/proc/self/exe", Script { runnable: false }, ["eth0"])
+  next_child("eth1", [:stdout("ready 0\n"), :sleep(3s), :stdout(flow(1, 60)), :read_to_end])
+  report = run_for(4s, ["eth0", "eth1"])
+
+  [gap] = rows_of(report, "Gaps on eth0") else panic("there isn't one gap")
+  expect report.starts_with("Final report, from {gap[1]} to {gap[2]}\n")
+  expect gap[3..].join(" ") == "couldn't start: it isn't a program (still down)"
+  expect total_bytes(report) == ["60"]
+}
+
+test "a child that writes a bad line is replaced" {
+  next_child("eth0", [:stdout("ready 0\nuntil 1000\nnonsense\n"), :sleep(1h)])
+  next_child("eth0", [:stdout("ready 2000\n"), :read_to_end])
+  expect gaps(run_for(5s), "eth0") == ["01 02 wrote a bad line"]
+}
+
+test "a signal ends the run once the last batches are in" {
+  next_child("eth0", [:stdout("ready 0\n"), :read_to_end, :sleep(1s), :stdout(flow(1, 60))])
+  Signals.after(2s, :term)
+  report = run_for(forever)
+  expect total_bytes(report) == ["60"] and gaps(report, "eth0").is_empty()
+}
+
+test "a child that doesn't stop is killed, and leaves a gap" {
+  next_child("eth0", [:stdout("ready 0\nuntil 1000\n"), :sleep(1h)])
+  [gap] = gaps(run_for(2s), "eth0") else panic("there isn't one gap")
+  expect gap.starts_with("01 ") and gap.ends_with("didn't stop in time (still down)")
+  expect Exec.calls.size == 1
+}
