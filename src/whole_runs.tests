@@ -1,0 +1,122 @@
+// These tests run the real supervisor with the real children, on a simulated machine. They compare
+// its report with a plain model, which counts the simulated network's packets itself.
+import sim
+import time
+import server/scenarios { CommandResult, run_command }
+import ./main
+import ./samples { rows_of, test_key, test_key_hex }
+import ./sampling { Sampler }
+import ./wire { Traffic }
+
+with scenarios
+
+const interfaces: List<Text> = ["eth0", "eth1", "eth2"]
+const traffic = Traffic { flows: 12, packets_per_second: 100 }
+const sampler = Sampler { key: test_key, rate: 2 }
+
+// Packets and bytes, by a flow's name.
+type Totals = Map<Text, (Int, Int)>
+
+fn on_machine(scene: fn()) {
+  scenarios.run(main.main, autostart: false, other_programs: _ => main.main(), scene)
+}
+
+fn run_tool(options: Str) -> CommandResult {
+  run_command(
+    "FLOWSUP_KEY={test_key_hex} run eth0 eth1 eth2 --rate 2 --flows 12 --packets 100 {options}"
+  )
+}
+
+fn run_report(options: Str) -> Text {
+  result = run_tool(options)
+  expect result.exit_code == 0
+  result.stdout
+}
+
+fn add(edit totals: Totals, protocol: Str, ends: List<Text>, packets: Int, bytes: Int) {
+  edit total = totals.get_or_insert("{protocol} {ends.sorted()}", (0, 0))
+  total = (total.0 + packets, total.1 + bytes)
+}
+
+fn number(text: Str) -> Int { text.to_int() else panic("{text} isn't a number") }
+fn ms(text: Str) -> Int { (time.parse(text) else panic("{text} isn't a time")).ms() }
+
+fn reported_totals(report: Str) -> Totals {
+  var totals = Totals()
+  rows = rows_of(report, "Flows")
+  for row in rows {
+    add(edit totals, row[0], [row[1], row[2]], number(row[3]), number(row[4]))
+  }
+
+  expect totals.size == rows.size  // No flow has a row for each direction.
+  totals
+}
+
+// Counts the sampled packets in all of the time that the report says was captured.
+fn totals_outside_gaps(report: Str) -> Totals {
+  var totals = Totals()
+  for row in rows_of(report, "Interfaces") {
+    gaps = rows_of(report, "Gaps on {row[0]}").map(gap => (ms(gap[1]), ms(gap[2])))
+    for now in ms(row[1])..ms(row[2]) {
+      if gaps.any(gap => gap.0 <= now < gap.1) { continue }
+      for packet in traffic.packets(row[0], now) {
+        header = packet.header
+        if not sampler.keeps(header) { continue }
+        ends: List<Text> = ["{header.source}", "{header.destination}"]
+        add(edit totals, header.protocol.name, ends, 1, packet.bytes)
+      }
+    }
+  }
+
+  totals
+}
+
+// Adds up every whole flow line that any child wrote.
+fn totals_of_written_lines() -> Totals {
+  var totals = Totals()
+  for call in Stdout.write_unbuffered.calls {
+    whole_lines = call.args.data.utf8_lossy().split('\n').map(line => copy line)
+    for line in whole_lines[..whole_lines.size - 1] {
+      ["flow", _, protocol, source, destination, packets, bytes] = line.words().list() else continue
+      add(edit totals, protocol, [source, destination], number(packets), number(bytes))
+    }
+  }
+
+  totals
+}
+
+fn gap_count(report: Str) -> Int { rows_of(report, "Interfaces").sum(row => number(row[5])) }
+
+test "with no crashes, the totals are exactly the sampled traffic" {
+  on_machine(() => {
+    report = simulate(only: [], () => run_report("--for 1s"))
+    totals = reported_totals(report)
+    expect gap_count(report) == 0 and 0 < totals.size < 12
+    expect totals == totals_outside_gaps(report)
+  })
+}
+
+test "with crashes, the totals are exactly the lines, and only traffic in a gap is missing" {
+  on_machine(() => {
+    report = simulate(only: [], () => run_report("--for 3s --crash-every 500ms"))
+    totals = reported_totals(report)
+    expect gap_count(report) >= 3
+    expect totals == totals_of_written_lines()
+    for name, (packets, bytes) in totals_outside_gaps(report) {
+      expect totals[name].0 >= packets and totals[name].1 >= bytes
+    }
+  })
+}
+
+test "wherever a child is killed, no traffic outside a gap is missing, and none is counted twice" {
+  on_machine(() => {
+    result = simulate(only: [:process_crash], () => run_tool("--for 700ms"))
+
+    // A run may kill several processes. If the supervisor is one of them, it prints no report.
+    if result.exit_code == 128 + 9 { return }
+    expect result.exit_code == 0
+
+    // A kill doesn't cut a batch this small, so the totals have nothing from inside the gap.
+    expect reported_totals(result.stdout) == totals_outside_gaps(result.stdout)
+  })
+}
