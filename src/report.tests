@@ -5,8 +5,8 @@ with Log = FakeLog.new()
 
 // Runs a child that writes this output.
 fn Shard.play(edit self, edit ledger: Ledger, output: Str) {
-  @child_started()
-  @read(edit ledger, output.bytes)
+  @child_started(Clock.monotonic())
+  @read(edit ledger, output.bytes, Clock.monotonic())
 }
 
 test "a report has the totals, largest first, and each interface's gaps" {
@@ -15,7 +15,7 @@ test "a report has the totals, largest first, and each interface's gaps" {
   var first = Shard.new("eth0", at(0), now)
   var second = Shard.new("eth1", at(0), now)
   first.play(edit ledger, "ready 3\nflow 1 udp [fd00::1]:5000 [2001:db8::1]:53 1 80\n")
-  first.read(edit ledger, "flow 2 tcp 10.0.0.1:5000 192.0.2.1:443 2 120\nuntil 2000\n".bytes)
+  first.read(edit ledger, "flow 2 tcp 10.0.0.1:5000 192.0.2.1:443 2 120\nuntil 2000\n".bytes, now)
   second.play(edit ledger, "ready 4\nflow 1 tcp 192.0.2.1:443 10.0.0.1:5000 9 9000\nuntil 204\n")
   second.child_ended(:killed(11), false, now)
   second.play(edit ledger, "ready 450\nflow 1 tcp 192.0.2.1:443 10.0.0.1:5000 9 9000\nuntil 650\n")

@@ -11,9 +11,12 @@ import ./lines { Count, Message }
 const first_restart_delay = 100ms
 const longest_restart_delay = 5s
 
+// A healthy child writes several times a second, even if there's no traffic.
+const silence_limit = 10s
+
 pub type Child =
   | due(start_at: MonotonicTime)
-  | running
+  | running(heard_at: MonotonicTime)
   | abandoned  // It misbehaved, so it has to be killed, and the rest of its output is ignored.
   | stopped    // It finished its last batch when it was asked to.
 
@@ -38,18 +41,19 @@ pub fn Shard.new(interface: Text, started: Moment, now: MonotonicTime) -> Shard 
   }
 }
 
-pub fn Shard.child_started(edit self) {
+pub fn Shard.child_started(edit self, now: MonotonicTime) {
   require @child is :due(_)
 
   // This drops any line that the last child left unfinished. It may look valid, with a short
   // number.
   @reader = LineReader.new(lines.max_line_bytes)
-  @child = :running
+  @child = :running(now)
 }
 
 // Handles a piece of the child's output, which may end anywhere.
-pub fn Shard.read(edit self, edit ledger: Ledger, take output: List<u8>) {
-  while @child is :running {
+pub fn Shard.read(edit self, edit ledger: Ledger, take output: List<u8>, now: MonotonicTime) {
+  if @child is :running(_) { @child = :running(now) }
+  while @child is :running(_) {
     has_line = @reader.next_from_buffer(edit output, false) catch _ { return @abandon(:bad_line) }
     if not has_line { return }
     message = lines.parse_message(@reader.line()) else return @abandon(:bad_line)
@@ -58,7 +62,7 @@ pub fn Shard.read(edit self, edit ledger: Ledger, take output: List<u8>) {
 }
 
 fn Shard.handle(edit self, edit ledger: Ledger, message: Message) {
-  require @child is :running
+  require @child is :running(_)
 
   // Only a flow line changes a total, so a gap adds nothing.
   claim if message is not :flow(_) { identical(ledger, old ledger) }
@@ -83,6 +87,20 @@ fn Shard.handle(edit self, edit ledger: Ledger, message: Message) {
     }
     :ready(_) | :until(_) | :flow(_) => @abandon(:bad_line)
   }
+}
+
+// Returns when this shard will need attention, if its child neither writes nor exits.
+pub fn Shard.deadline(self) -> MonotonicTime {
+  match @child {
+    :due(start_at) => start_at
+    :running(heard_at) => heard_at + silence_limit
+    :abandoned | :stopped => MonotonicTime.distant_future()
+  }
+}
+
+// Gives up on a child that has hung. All that it wrote before `read_up_to` has to have been read.
+pub fn Shard.check_silence(edit self, read_up_to: MonotonicTime) {
+  if @child is :running(_) and @deadline() <= read_up_to { @abandon(:went_silent) }
 }
 
 fn Shard.abandon(edit self, cause: Cause) {

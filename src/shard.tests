@@ -10,17 +10,17 @@ type Rig { shard: Shard, ledger: Ledger, now: MonotonicTime }
 fn Rig.new() -> Rig {
   now = Clock.monotonic()
   var shard = Shard.new("eth0", at(0), now)
-  shard.child_started()
+  shard.child_started(now)
   Rig { shard, ledger: Ledger.new(), now }
 }
 
-fn Rig.write(edit self, output: [u8]) { @shard.read(edit @ledger, output) }
+fn Rig.write(edit self, output: [u8]) { @shard.read(edit @ledger, output, @now) }
 
 // Ends the child and starts the next. Returns the delay that the shard asked for.
 fn Rig.restart(edit self, cause: Cause = :killed(9)) -> Duration {
   @shard.child_ended(cause, false, @now)
   :due(start_at) = @shard.child else panic("no restart is due")
-  @shard.child_started()
+  @shard.child_started(@now)
   start_at - @now
 }
 

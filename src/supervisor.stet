@@ -50,9 +50,14 @@ pub fn run(options: Options, signals: SignalQueue) -> Text {
 fn Supervisor.supervise(edit self, end: MonotonicTime, signals: SignalQueue) {
   while Clock.monotonic() < end {
     @start_due_children()
-    time_left = min(end, @next_deadline()) - Clock.monotonic()
+
+    // Silence is judged by the time before the wait, so that a child isn't blamed for time in which
+    // this loop was busy or suspended.
+    wait_began = Clock.monotonic()
+    time_left = min(end, @next_deadline()) - wait_began
     (_, signal) = tasks.race(() => @processes.wait(), () => signals.next(wait: time_left))
     @handle_events()
+    @kill_faulty_children(wait_began)
     if signal is not none { return }
   }
 }
@@ -60,10 +65,7 @@ fn Supervisor.supervise(edit self, end: MonotonicTime, signals: SignalQueue) {
 // Returns when there will next be something to do, even if no child writes or exits.
 fn Supervisor.next_deadline(self) -> MonotonicTime {
   var deadline = MonotonicTime.distant_future()
-  for shard in @shards {
-    if shard.child is :due(time) { deadline = min(deadline, time) }
-  }
-
+  for shard in @shards { deadline = min(deadline, shard.deadline()) }
   deadline
 }
 
@@ -85,7 +87,7 @@ fn Supervisor.start_child(edit self, index: Int) {
 
   started = exec.start(capture_command(shard.interface, @options.simulation), start_options)
   if not @processes.add(index, started) { panic("a child is only due once the last one has ended") }
-  shard.child_started()
+  shard.child_started(Clock.monotonic())
 
   // The key goes through a pipe, since anyone can read a command line. If the child didn't start,
   // its input is closed, and its `exited` event says why.
@@ -108,15 +110,20 @@ fn capture_command(interface: Str, simulation: Simulation) -> Command {
 fn Supervisor.handle_events(edit self) {
   while @processes.next() is some(event) {
     match take event {
-      :output(index, bytes) => {
-        @shards[index].read(edit @ledger, bytes)
-        if @shards[index].child is :abandoned { @processes.stop(index) }
-      }
+      :output(index, bytes) => @shards[index].read(edit @ledger, bytes, Clock.monotonic())
       :exited(index, result) => {
         @shards[index].child_ended(cause_of(result.status), @is_stopping, Clock.monotonic())
       }
       :error(_, _) | :writable(_) => panic("errors aren't piped, and the input is never full")
     }
+  }
+}
+
+// Kills the children that have hung or misbehaved. Each is restarted once it has ended.
+fn Supervisor.kill_faulty_children(edit self, read_up_to: MonotonicTime) {
+  for index in 0..@shards.size {
+    @shards[index].check_silence(read_up_to)
+    if @shards[index].child is :abandoned { @processes.stop(index) }
   }
 }
 

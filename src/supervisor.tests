@@ -101,3 +101,11 @@ test "a child that doesn't stop is killed, and leaves a gap" {
   expect gap.starts_with("01 ") and gap.ends_with("didn't stop in time (still down)")
   expect Exec.calls.size == 1
 }
+
+test "a child that's silent for ten seconds is replaced, and a slow one isn't" {
+  next_child("eth0", [:stdout("ready 0\nuntil 1000\n"), :sleep(1h)])
+  next_child("eth0", [:stdout("ready 11000\n"), :read_to_end])
+  next_child("eth1", [:stdout("ready 0\n"), :sleep(9s), :stdout("until 9000\n"), :read_to_end])
+  report = run_for(15s, ["eth0", "eth1"])
+  expect gaps(report, "eth0") == ["01 11 went silent"] and gaps(report, "eth1").is_empty()
+}
