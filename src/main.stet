@@ -24,8 +24,10 @@ type Interfaces = List<Interface>
 type Interval = Duration where it > 0s
 
 data RunOptions {
-  rate: Rate = 4,       // sample one flow in N
-  duration: Interval?,  // stop after this long, and not only at Ctrl-C or SIGTERM
+  rate: Rate = 4,             // sample one flow in N
+  duration: Interval?,        // stop after this long, and not only at Ctrl-C or SIGTERM
+  report: cli.File?,          // keep the report in this file while running
+  save_every: Interval = 5s,  // how often to replace that file
   simulated: SimulationOptions,
 }
 
@@ -63,12 +65,21 @@ fn supervise(interfaces: List<Text>, given: RunOptions) -> u8 {
     sampler: Sampler { key, rate: given.rate },
     simulation: given.simulated.simulation(),
     duration: given.duration else forever,
+    report_file: given.report?.path(),
+    save_interval: given.save_every,
   }
 
-  report = sockets.receive_signals([:int, :term, :hup], signals => supervisor.run(options, signals))
-  io.write_stdout(report) catch e { return io.report(1, "flowsup: the report was lost: {e}") }
+  outcome = sockets.receive_signals([:int, :term, :hup], signals => {
+    supervisor.run(options, signals)
+  }) catch e {
+    return io.report(2, "flowsup: the report can't be saved: {e}")
+  }
 
-  0
+  io.write_stdout(outcome.report) catch e {
+    return io.report(1, "flowsup: the report wasn't printed: {e}")
+  }
+
+  if outcome.save_failed { 1 } else { 0 }
 }
 
 fn main() -> u8 {

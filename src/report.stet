@@ -7,11 +7,16 @@ import ./sampling { Rate }
 import ./shard { Shard }
 
 // This has the rate and not the Sampler, so that the key can't reach a report.
-pub data Heading { started: Moment, now: Moment, rate: Rate }
+pub data Heading { stage: Stage, started: Moment, now: Moment, rate: Rate }
+
+pub table Stage | title: Str {
+  interim       | "Interim report"
+  final         | "Final report"
+}
 
 pub fn render(heading: Heading, ledger: Ledger, shards: [Shard]) -> Text {
   sections: List<Text> = [
-    "Final report, from {stamp(heading.started)} to {stamp(heading.now)}\n"
+    "{heading.stage.title}, from {stamp(heading.started)} to {stamp(heading.now)}\n"
       + "1 in {heading.rate} flows is sampled. Totals aren't scaled up, and gaps aren't filled.\n",
     "Flows\n" + flow_table(ledger),
     "Interfaces\n" + interface_table(ledger, shards, heading.now),

@@ -21,7 +21,8 @@ test "a report has the totals, largest first, and each interface's gaps" {
   second.play(edit ledger, "ready 450\nflow 1 tcp 192.0.2.1:443 10.0.0.1:5000 9 9000\nuntil 650\n")
   second.child_ended(:exited(70), false, now)
 
-  expect render(Heading { started: at(0), now: at(2001), rate: 4 }, ledger, [first, second]) == """
+  heading = Heading { stage: :final, started: at(0), now: at(2001), rate: 4 }
+  expect render(heading, ledger, [first, second]) == """
     Final report, from 1970-01-01T00:00:00.000Z to 1970-01-01T00:00:02.001Z
     1 in 4 flows is sampled. Totals aren't scaled up, and gaps aren't filled.
 

@@ -1,13 +1,14 @@
 // The event loop. It owns the children, the shards and the ledger, so nothing is shared.
 import children { Children }
 import exec { any_argument }
+import io
 import sockets { SignalQueue }
 import tasks
 import ./capture { Simulation }
 import ./coverage { Cause }
 import ./ledger { Ledger }
 import ./lines { Setup }
-import ./report { Heading }
+import ./report { Heading, Stage }
 import ./sampling { Sampler }
 import ./shard { Shard }
 
@@ -19,7 +20,12 @@ pub data Options {
   sampler: Sampler,
   simulation: Simulation,
   duration: Duration,
+  report_file: Path?,
+  save_interval: Duration,
 }
+
+// The final report is worth printing even if it couldn't be saved.
+pub data Outcome { report: Text, save_failed: Bool }
 
 type Supervisor {
   options: Options,
@@ -27,11 +33,13 @@ type Supervisor {
   shards: List<Shard>,
   processes: Children<Int>,  // A child's key is the index of its shard.
   ledger: Ledger,
+  next_save: MonotonicTime,
   is_stopping: Bool = false,
 }
 
-// Captures until the duration is over or a signal arrives, and returns the final report.
-pub fn run(options: Options, signals: SignalQueue) -> Text {
+// Captures until the duration is over or a signal arrives, and returns the final report. Fails,
+// before it starts any child, if the report file can't be written.
+pub fn run(options: Options, signals: SignalQueue) -> Outcome {
   started = Clock.now()
   now = Clock.monotonic()
   var supervisor = Supervisor {
@@ -40,15 +48,23 @@ pub fn run(options: Options, signals: SignalQueue) -> Text {
     shards: options.interfaces.map(interface => Shard.new(interface, started, now)),
     processes: Children<Int>.new(lines.max_line_bytes),
     ledger: Ledger.new(),
+    next_save: if options.report_file is none {
+      MonotonicTime.distant_future()
+    } else {
+      now + options.save_interval
+    },
   }
 
+  if options.report_file is some(file) { io.save(file, supervisor.report(:interim)) }
   supervisor.supervise(now + options.duration, signals)
   supervisor.stop_children()
-  supervisor.report()
+  final_report = supervisor.report(:final)
+  Outcome { save_failed: not supervisor.try_to_save(final_report), report: final_report }
 }
 
 fn Supervisor.supervise(edit self, end: MonotonicTime, signals: SignalQueue) {
   while Clock.monotonic() < end {
+    @save_if_due()
     @start_due_children()
 
     // Silence is judged by the time before the wait, so that a child isn't blamed for time in which
@@ -64,7 +80,7 @@ fn Supervisor.supervise(edit self, end: MonotonicTime, signals: SignalQueue) {
 
 // Returns when there will next be something to do, even if no child writes or exits.
 fn Supervisor.next_deadline(self) -> MonotonicTime {
-  var deadline = MonotonicTime.distant_future()
+  var deadline = @next_save
   for shard in @shards { deadline = min(deadline, shard.deadline()) }
   deadline
 }
@@ -155,7 +171,26 @@ fn Supervisor.stop_children(edit self) {
   }
 }
 
-fn Supervisor.report(self) -> Text {
-  heading = Heading { started: @started, now: Clock.now(), rate: @options.sampler.rate }
+fn Supervisor.save_if_due(edit self) {
+  if Clock.monotonic() < @next_save { return }
+  _ = @try_to_save(@report(:interim))
+
+  // The interval starts now, so that a slow save leaves time to read from the children.
+  @next_save = Clock.monotonic() + @options.save_interval
+}
+
+// Logs a failure and returns false. Capture goes on, since the next save will have everything.
+fn Supervisor.try_to_save(self, text: Str) -> Bool {
+  file = @options.report_file else return true
+  io.save(file, text) catch e {
+    Log.line("flowsup: the report wasn't saved: {e}")
+    return false
+  }
+
+  true
+}
+
+fn Supervisor.report(self, stage: Stage) -> Text {
+  heading = Heading { stage, started: @started, now: Clock.now(), rate: @options.sampler.rate }
   report.render(heading, @ledger, @shards)
 }

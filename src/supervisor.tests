@@ -19,9 +19,11 @@ fn run_for(duration: Duration, interfaces: List<Text> = ["eth0"]) -> Text {
       crash_every: none,
     },
     duration,
+    report_file: none,
+    save_interval: 1s,
   }
 
-  sockets.receive_signals([:term], signals => run(options, signals))
+  sockets.receive_signals([:term], signals => run(options, signals)).report
 }
 
 fn next_child(interface: Str, steps: List<ScriptStep>, code: Int = 0) {

@@ -2,7 +2,9 @@
 // its report with a plain model, which counts the simulated network's packets itself.
 import sim
 import time
-import server/scenarios { CommandResult, run_command }
+import server/scenarios {
+  becomes_true, power_loss, read_file, run_command, set_disk_fault, start_command, wait,
+}
 import ./main
 import ./samples { rows_of, test_key, test_key_hex }
 import ./sampling { Sampler }
@@ -21,14 +23,12 @@ fn on_machine(scene: fn()) {
   scenarios.run(main.main, autostart: false, other_programs: _ => main.main(), scene)
 }
 
-fn run_tool(options: Str) -> CommandResult {
-  run_command(
-    "FLOWSUP_KEY={test_key_hex} run eth0 eth1 eth2 --rate 2 --flows 12 --packets 100 {options}"
-  )
+fn arguments(options: Str) -> Text {
+  "FLOWSUP_KEY={test_key_hex} run eth0 eth1 eth2 --rate 2 --flows 12 --packets 100 {options}"
 }
 
 fn run_report(options: Str) -> Text {
-  result = run_tool(options)
+  result = run_command(arguments(options))
   expect result.exit_code == 0
   result.stdout
 }
@@ -110,7 +110,7 @@ test "with crashes, the totals are exactly the lines, and only traffic in a gap 
 
 test "wherever a child is killed, no traffic outside a gap is missing, and none is counted twice" {
   on_machine(() => {
-    result = simulate(only: [:process_crash], () => run_tool("--for 700ms"))
+    result = simulate(only: [:process_crash], () => run_command(arguments("--for 700ms")))
 
     // A run may kill several processes. If the supervisor is one of them, it prints no report.
     if result.exit_code == 128 + 9 { return }
@@ -118,5 +118,54 @@ test "wherever a child is killed, no traffic outside a gap is missing, and none 
 
     // A kill doesn't cut a batch this small, so the totals have nothing from inside the gap.
     expect reported_totals(result.stdout) == totals_outside_gaps(result.stdout)
+  })
+}
+
+fn saved_report() -> Text { read_file("report") else panic("no report has been saved") }
+
+test "the report can be read during the run, and is final once it's over" {
+  on_machine(() => {
+    process = start_command("run eth0 --rate 1 --packets 100 --report report --save-every 1s")
+    wait(2s)
+    expect saved_report().starts_with("Interim report") and reported_totals(saved_report()).size > 0
+
+    process.signal(each(:int, :term, :hup))
+    expect process.wait_for_exit(1s) == 0
+    expect saved_report() == process.stdout() and saved_report().starts_with("Final report")
+    expect gap_count(saved_report()) == 0
+  })
+}
+
+test "after a power cut, the saved report is exact for the time that it names" {
+  on_machine(() => {
+    _ = start_command(arguments("--report report --save-every 500ms"))
+    wait(100ms * each(10..16))
+    power_loss()
+    totals = reported_totals(saved_report())
+    expect totals.size > 0 and totals == totals_outside_gaps(saved_report())
+  })
+}
+
+test "a full disk loses no traffic, and the exit code says if the final report wasn't saved" {
+  on_machine(() => {
+    process = start_command(arguments("--for 3s --report report --save-every 500ms"))
+    wait(1s)
+    set_disk_fault(:full)
+    expect becomes_true(1s, () => process.stderr().contains("the report wasn't saved"))
+    recovers = each(true, false)
+    if recovers { set_disk_fault(:ok) }
+
+    expect process.wait_for_exit(5s) == if recovers { 0 } else { 1 }
+    report = process.stdout()
+    expect gap_count(report) == 0 and reported_totals(report) == totals_outside_gaps(report)
+    expect (saved_report() == report) == recovers
+  })
+}
+
+test "a report file that can't be written is refused at the start" {
+  on_machine(() => {
+    result = run_command("run eth0 --report missing/report")
+    expect result.exit_code == 2 and result.stderr.contains("the report can't be saved")
+    expect Exec.calls.is_empty()
   })
 }
