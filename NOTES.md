@@ -5,6 +5,8 @@
   loses that too. So a gap begins at the last time up to which the child said it had written
   everything, and not when the crash was noticed. Whole lines that came after that still count, so
   the totals may hold a part of the traffic from a gap's first moments.
+- **Is the wait for the first child a gap?** No, since it isn't a restart. The report says when each
+  interface's capture began. But if that child fails before it's ready, a gap starts with the run.
 - **Is a packet that crosses two interfaces counted twice?** Yes, once for each. The spec asks for
   the exact sum of the shard lines, and those are two lines.
 - **Should totals outlive the supervisor?** The spec only restarts children, so each run of the
@@ -14,8 +16,25 @@
 1. A flow is sampled in both directions or in neither, and on every interface or on none.
 2. A flow's total is exactly the sum of its lines. Nothing is scaled up, or added to fill a gap.
 3. No line is counted twice, even if a restarted child writes it again.
-4. Any time in which an interface's traffic may have been missed is in a gap, which is reported with
-   its interface, start and end.
+4. Once capture has begun on an interface, any time in which its traffic may have been missed is in
+   a gap, which is reported with its interface, start and end.
 5. A crashed child is restarted, but only after its gap has been recorded, and the other interfaces
    carry on meanwhile.
 6. The sampling key never appears in a command line, a log or a report.
+
+## Other rules
+- A flow is a protocol and two endpoints. Only the endpoints are hashed, so TCP and UDP between the
+  same two are separate flows that are sampled alike.
+- A line that a crash cut short isn't counted.
+- A child is killed and treated as crashed if it writes a malformed line, skips a line number or is
+  silent for 10 s. So is one that exits, even with 0, before it's asked to.
+- A restart waits 100 ms, and twice as long after each further failure, up to 5 s. The wait goes back
+  to 100 ms once a child completes a batch. The supervisor never gives up.
+- Restarts that fail before the child is ready make one gap, which keeps its first cause.
+- At the end of a run, each child has 5 s to write its last batch. One that's late, as under more
+  traffic than the box can handle, is killed and leaves a gap.
+- Times are the box's clock, in UTC. If it's set back during a gap, the gap may end before it starts.
+- An interface's name is one word, and can't be given twice.
+- A report file that can't be written at the start is refused. If a later save fails, that's logged,
+  and capture and restarts go on.
+- Flows are listed by bytes, largest first, and ties in the order that they were first seen.
