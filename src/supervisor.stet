@@ -67,6 +67,9 @@ fn Supervisor.supervise(edit self, end: MonotonicTime, signals: SignalQueue) {
     @save_if_due()
     @start_due_children()
 
+    // A start that fails leaves an event, and with one pending, `wait` would read from no child.
+    @handle_events()
+
     // Silence is judged by the time before the wait, so that a child isn't blamed for time in which
     // this loop was busy or suspended.
     wait_began = Clock.monotonic()

@@ -1,5 +1,6 @@
 // These tests run the real supervisor with the real children, on a simulated machine. They compare
 // its report with a plain model, which counts the simulated network's packets itself.
+import exec { Script }
 import sim
 import time
 import server/scenarios {
@@ -167,5 +168,18 @@ test "a report file that can't be written is refused at the start" {
     result = run_command("run eth0 --report missing/report")
     expect result.exit_code == 2 and result.stderr.contains("the report can't be saved")
     expect Exec.calls.is_empty()
+  })
+}
+
+test "a slow save doesn't make a child look silent, even while another can't start" {
+  on_machine(() => {
+    Exec.register("/proc/self/exe", Script { runnable: false }, ["eth0"])
+    process = start_command("run eth0 eth1 --packets 10 --for 15s --report report --save-every 1s")
+    wait(500ms)
+    set_disk_fault(:slow(12s))
+    wait(5s)
+    set_disk_fault(:ok)
+    expect process.wait_for_exit(1m) == 0
+    expect rows_of(process.stdout(), "Gaps on eth1").is_empty()
   })
 }

@@ -2,7 +2,7 @@
 # Runs the built program, $PROGRAM, on its largest inputs, in an empty folder.
 set -eu
 
-# The most packets and flows that it can simulate. A slow machine may have gaps, but it has to finish.
+# The most packets and flows that it can simulate. A slow machine may have gaps.
 "$PROGRAM" run eth0 eth1 --packets 1000000 --flows 16777216 --for 2s --report saved > printed
 cmp saved printed
 test "$(grep -c '^tcp ' printed)" -gt 10000
