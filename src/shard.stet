@@ -37,7 +37,7 @@ pub fn Shard.new(interface: Text, started: Moment, now: MonotonicTime) -> Shard 
     interface,
     child: :due(now),
     coverage: Coverage.new(started),
-    reader: LineReader.new(lines.max_line_bytes),
+    reader: LineReader.new_fail_fast(lines.max_line_bytes),
   }
 }
 
@@ -46,7 +46,7 @@ pub fn Shard.child_started(edit self, now: MonotonicTime) {
 
   // This drops any line that the last child left unfinished. It may look valid, with a short
   // number.
-  @reader = LineReader.new(lines.max_line_bytes)
+  @reader = LineReader.new_fail_fast(lines.max_line_bytes)
   @child = :running(now)
 }
 

@@ -71,6 +71,25 @@ test "a child that misbehaves is abandoned, and a gap covers what it writes afte
   expect rig.gaps() == [Gap { start: at(200), end: at(999), cause }]
 }
 
+test "a line is refused as soon as it's too long, even if it never ends" {
+  var rig = Rig()
+  rig.write("ready 1\nuntil 200\n")
+  for _ in 0..100 { rig.write("x".repeat(10)) }
+  expect rig.shard.child is :abandoned
+  expect rig.gaps() == [Gap { start: at(200), end: at(999), cause: :bad_line }]
+}
+
+test "a line may have 512 bytes with its newline, however it's split" {
+  size = each(512, 513)
+  line = "until {"200".pad_start(size - 7, '0')}\n"
+  split = each(0, 1, 511, 512)
+  var rig = Rig()
+  rig.write("ready 1\n{line[..split]}")
+  rig.write(line[split..])
+  expect (rig.shard.child is :abandoned) == (size == 513)
+  expect (rig.shard.coverage.until == at(200)) == (size == 512)
+}
+
 test "a child has to be ready before it writes anything else" {
   var rig = Rig()
   rig.write(each(flow(1, 100), "until 200\n"))
