@@ -100,6 +100,13 @@ pub fn Shard.deadline(self) -> MonotonicTime {
 
 // Gives up on a child that has hung. All that it wrote before `read_up_to` has to have been read.
 pub fn Shard.check_silence(edit self, read_up_to: MonotonicTime) {
+  // It's given up on after ten silent seconds, and no sooner.
+  claim if old @child is :running(heard_at) and heard_at + 10s <= read_up_to {
+    @child is :abandoned
+  } else {
+    identical(self, old self)
+  }
+
   if @child is :running(_) and @deadline() <= read_up_to { @abandon(:went_silent) }
 }
 

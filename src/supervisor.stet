@@ -162,6 +162,9 @@ fn cause_of(status: exec.ExitStatus) -> Cause {
 
 // Asks every child for its last batch, and reads until all of them have ended.
 fn Supervisor.stop_children(edit self) {
+  claim before Children.set_time_limit(time: time) { time == 5s }
+  claim exec.start never called
+
   @is_stopping = true
   for index in 0..@shards.size {
     @processes.close(index)

@@ -1,5 +1,6 @@
 // These tests run the event loop on scripted children, in simulated time.
 import exec { FakeExec, FakeStreams, Script, ScriptStep, Scripts }
+import sim
 import sockets { FakeSignals }
 import system { FakeLog }
 import ./samples { rows_of, test_key, test_key_hex }
@@ -110,4 +111,75 @@ test "a child that's silent for ten seconds is replaced, and a slow one isn't" {
   next_child("eth1", [:stdout("ready 0\n"), :sleep(9s), :stdout("until 9000\n"), :read_to_end])
   report = run_for(15s, ["eth0", "eth1"])
   expect gaps(report, "eth0") == ["01 11 went silent"] and gaps(report, "eth1").is_empty()
+}
+
+// The tests of exact times turn off the delay that a simulation adds to each call of a fake.
+test "a child has five seconds for its last batch, and the run ends when they're over" {
+  sim.set_max_delay(0ms)
+  delay = each(5s, 5002ms, 1h)
+  next_child("eth0", [:stdout("ready 0\n"), :read_to_end, :sleep(delay), :stdout(flow(1, 60))])
+  started = Clock.monotonic()
+  report = run_for(2s)
+  time_to_stop = Clock.monotonic() - started - 2s
+
+  if delay == 5s {
+    expect time_to_stop == 5s and total_bytes(report) == ["60"] and gaps(report, "eth0").is_empty()
+  } else {
+    // A scripted child takes a millisecond to die, and may still write in it.
+    expect time_to_stop == 5001ms and total_bytes(report).is_empty()
+    [gap] = gaps(report, "eth0") else panic("there isn't one gap")
+    expect gap.ends_with("didn't stop in time (still down)")
+  }
+}
+
+test "children that don't stop are waited for together" {
+  interfaces: List<Text> = ["eth0", "eth1", "eth2"]
+  for interface in interfaces { next_child(interface, [:stdout("ready 0\n"), :sleep(1h)]) }
+  started = Clock.monotonic()
+  report = run_for(2s, interfaces)
+  expect (Clock.monotonic() - started).seconds() == 7
+  expect interfaces.all(interface => gaps(report, interface).size == 1)
+}
+
+test "a child that crashes in its last batch leaves a gap, and isn't restarted" {
+  next_child(
+    "eth0",
+    [:stdout("ready 0\nuntil 1000\n"), :read_to_end, :stdout(flow(1, 60))],
+    code: 70,
+  )
+  report = run_for(2s)
+  [gap] = gaps(report, "eth0") else panic("there isn't one gap")
+  expect gap.starts_with("01 ") and gap.ends_with("exited with code 70 (still down)")
+  expect total_bytes(report) == ["60"] and Exec.calls.size == 1
+}
+
+test "a child that exits with 0 before it's asked to is restarted" {
+  next_child("eth0", [:stdout("ready 0\nuntil 1000\n")])
+  next_child("eth0", [:stdout("ready 2000\n"), :read_to_end])
+  expect gaps(run_for(5s), "eth0") == ["01 02 exited with code 0"]
+}
+
+test "silence is counted from a child's last output, or from its start, to the millisecond" {
+  sim.set_max_delay(0ms)
+  first_steps: List<ScriptStep> = each([], [:sleep(3s), :stdout("ready 0\n")])
+  next_child("eth0", first_steps + [:sleep(1h)])
+  next_child("eth0", [:stdout("ready 2000\n"), :read_to_end])
+
+  // The second child is due after ten silent seconds, and the 100 ms that a restart waits.
+  due = if first_steps.is_empty() { 10_100ms } else { 13_100ms }
+  margin = each(-1ms, 1ms)
+  _ = run_for(due + margin)
+  expect Exec.calls.size == if margin < 0ms { 1 } else { 2 }
+}
+
+test "the supervisor waits before each restart, and never gives up" {
+  sim.set_max_delay(0ms)
+  Exec.register("/proc/self/exe", Script { code: 70 }, ["eth0"])
+
+  // The first six waits take 6.3 s together, and each later one takes 5 s.
+  (due, children) = each((100ms, 2), (300ms, 3), (6300ms, 7), (6300ms + 5s * 200, 207))
+  margin = each(-1ms, 1ms)
+  report = run_for(due + margin)
+  expect Exec.calls.size == if margin < 0ms { children - 1 } else { children }
+  expect gaps(report, "eth0").size == 1
 }
