@@ -12,7 +12,6 @@
 //
 // A TIME is in milliseconds since 1970.
 import addr
-import codec
 import ./flow { Header, Protocol }
 import ./sampling { Rate, Sampler }
 
@@ -36,7 +35,7 @@ pub type Message =
 
 // This holds the secret key, so it's only for a child's standard input.
 pub fn Setup.line(self) -> Text {
-  "setup {codec.hex(@sampler.key)} {@sampler.rate} {@first_number}\n"
+  "setup {@sampler.key.hex()} {@sampler.rate} {@first_number}\n"
 }
 
 pub fn Message.line(self) -> Text {

@@ -5,9 +5,15 @@ import io
 import settings
 import sockets
 import ./capture { CrashInterval, Simulation }
+import ./lines { Setup }
 import ./sampling { Rate, Sampler, SecretKey }
 import ./supervisor
 import ./wire { FlowCount, PacketRate, Traffic }
+
+// The key's only way out is the setup line, and that only goes to a child's standard input.
+claim never uses settings.Secret.expose except [sampling_key]
+claim never uses SecretKey.hex except [Setup.line]
+claim never uses Setup.line except [supervisor.send_setup]
 
 // Samples the traffic on several interfaces, and merges it into one flow report.
 type Command =
@@ -53,7 +59,7 @@ fn SimulationOptions.simulation(self) -> Simulation {
 }
 
 // Returns the operator's key, or a new one if they gave none. Returns none if theirs is malformed.
-fn sampling_key() -> SecretKey? {
+fn sampling_key() -> SecretKey? uses settings, Random {
   secret = settings.secret("FLOWSUP_KEY") else return sampling.key_from_bytes(Random.bytes(16))
   sampling.key_from_hex(secret.expose())
 }

@@ -4,7 +4,11 @@ import ./flow { Header }
 import ./sampling { SecretKey }
 
 pub const test_key_hex = "000102030405060708090a0b0c0d0e0f"
-pub const test_key: SecretKey = [0, 1, 2, 3, 4, 5, 6, 7, 8, 9, 10, 11, 12, 13, 14, 15]
+pub const test_key = key_of([0, 1, 2, 3, 4, 5, 6, 7, 8, 9, 10, 11, 12, 13, 14, 15])
+
+pub fn key_of(bytes: [u8; 16]) -> SecretKey {
+  sampling.key_from_bytes(bytes) else panic("any 16 bytes are a key")
+}
 
 pub fn tcp(source: Str, destination: Str) -> Header {
   Header {

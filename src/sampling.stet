@@ -5,27 +5,38 @@ import codec
 import siphash
 import ./flow { Header }
 
-pub type SecretKey = [u8; 16]
+// This isn't `data`, so it can't be printed, and other modules can only get at it through `hex`.
+pub type SecretKey { bytes: [u8; 16] }
 
 // One flow in this many is sampled.
 pub type Rate = Int where it >= 1
 
 pub data Sampler { key: SecretKey, rate: Rate }
 
+pub spec fn SecretKey.is_made_of(self, bytes: [u8]) -> Bool { @bytes[..] == bytes }
+
 pub fn key_from_bytes(bytes: [u8]) -> SecretKey? {
+  claim if result is some(key) { key.is_made_of(bytes) } else { bytes.size != 16 }
+
   if bytes.size != 16 { return none }
-  var key: SecretKey = [0; 16]
-  for at, byte in bytes { key[at] = byte }
+  var key = SecretKey { bytes: [0; 16] }
+  for at, byte in bytes { key.bytes[at] = byte }
   key
 }
 
 pub fn key_from_hex(digits: Str) -> SecretKey? { key_from_bytes(try codec.from_hex(digits)) }
 
+pub fn SecretKey.hex(self) -> Text {
+  claim key_from_hex(result) == self
+
+  codec.hex(@bytes)
+}
+
 pub fn Sampler.keeps(self, header: Header) -> Bool uses nothing {
   claim if @rate == 1 { result }
 
   flow = header.flow()
-  siphash.siphash(@key, hashed_bytes(flow.low, flow.high)) % u64(@rate) == 0
+  siphash.siphash(@key.bytes, hashed_bytes(flow.low, flow.high)) % u64(@rate) == 0
 }
 
 // Each address follows its length, so that no two pairs of endpoints have the same bytes.

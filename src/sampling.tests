@@ -1,4 +1,4 @@
-import ./samples { tcp, test_key, test_key_hex }
+import ./samples { key_of, tcp, test_key, test_key_hex }
 
 // Returns the client ports below `count` whose connections to the server are sampled.
 fn sampled_ports(sampler: Sampler, client: Str, server: Str, count: u16) -> List<u16> {
@@ -18,7 +18,8 @@ test "the decisions match those of another implementation of SipHash-2-4" {
 
 test "about one flow in the rate is sampled, and another key picks others" {
   ours = sampled_ports(Sampler { key: test_key, rate: 10 }, "10.0.0.1", "192.0.2.1", 10_000)
-  theirs = sampled_ports(Sampler { key: [7; 16], rate: 10 }, "10.0.0.1", "192.0.2.1", 10_000)
+  theirs =
+    sampled_ports(Sampler { key: key_of([7; 16]), rate: 10 }, "10.0.0.1", "192.0.2.1", 10_000)
   expect 900 < ours.size < 1100 and 900 < theirs.size < 1100
   expect 60 < ours.count(port => theirs.has(port)) < 140
 }

@@ -108,10 +108,14 @@ fn Supervisor.start_child(edit self, index: Int) {
   if not @processes.add(index, started) { panic("a child is only due once the last one has ended") }
   shard.child_started(Clock.monotonic())
 
-  // The key goes through a pipe, since anyone can read a command line. If the child didn't start,
-  // its input is closed, and its `exited` event says why.
   setup = Setup { sampler: @options.sampler, first_number: @ledger.next_number(shard.interface) }
-  if @processes.send(index, setup.line()) is :full { panic("a new child has no input queued") }
+  send_setup(edit @processes, index, setup)
+}
+
+// The key goes through a pipe, since anyone can read a command line. If the child didn't start, its
+// input is closed, and its `exited` event says why.
+fn send_setup(edit processes: Children<Int>, index: Int, setup: Setup) uses nothing {
+  if processes.send(index, setup.line()) is :full { panic("a new child has no input queued") }
 }
 
 fn capture_command(interface: Str, simulation: Simulation) -> Command {

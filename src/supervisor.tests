@@ -3,7 +3,8 @@ import exec { FakeExec, FakeStreams, Script, ScriptStep, Scripts }
 import sim
 import sockets { FakeSignals }
 import system { FakeLog }
-import ./samples { rows_of, test_key, test_key_hex }
+import ./samples { key_of, rows_of, test_key, test_key_hex }
+import ./sampling { SecretKey }
 import ./wire { Traffic }
 
 with Exec, Scripts = FakeExec.new(),
@@ -11,10 +12,14 @@ with Exec, Scripts = FakeExec.new(),
   Signals = FakeSignals.new(),
   Log = FakeLog.new()
 
-fn run_for(duration: Duration, interfaces: List<Text> = ["eth0"]) -> Text {
+fn run_for(
+  duration: Duration,
+  interfaces: List<Text> = ["eth0"],
+  key: SecretKey = test_key,
+) -> Text {
   options = Options {
     interfaces,
-    sampler: Sampler { key: test_key, rate: 4 },
+    sampler: Sampler { key, rate: 4 },
     simulation: Simulation {
       traffic: Traffic { flows: 1, packets_per_second: 1 },
       crash_every: none,
@@ -72,6 +77,38 @@ test "every child gets the same key through its input, and a restarted one its n
   for text in [report, "{Exec.calls}", Log.lines.join("\n")] {
     expect not text.contains(test_key_hex)
   }
+}
+
+test "the command lines, the log and the report are the same whatever the key" (key: [u8; 16]) {
+  sim.set_max_delay(0ms)
+  next_child("eth0", [:stdout("ready 0\n{flow(1, 100)}until 1000\n")], code: 70)
+  next_child("eth0", [:stdout("ready 2000\nuntil 3000\n"), :read_to_end])
+  report = run_for(5s, key: key_of(key))
+
+  command = "/proc/self/exe capture --flows 1 --packets 1 -- eth0"
+  expect Exec.calls.map(words => words.join(" ")) == [command, command]
+  expect Log.lines == [
+    "eth0: gap from 1970-01-01T00:00:01.000Z: exited with code 70",
+    "eth0: gap from 1970-01-01T00:00:01.000Z ended at 1970-01-01T00:00:02.000Z",
+  ]
+
+  expect report == """
+    Final report, from 2027-03-01T09:00:00.000Z to 2027-03-01T09:00:05.000Z
+    1 in 4 flows is sampled. Totals aren't scaled up, and gaps aren't filled.
+
+    Flows
+    protocol  endpoint    endpoint    packets  bytes
+    tcp       10.0.0.1:1  10.0.0.2:2        1    100
+
+    Interfaces
+    interface  from                      until                     lines  repeats  gaps
+    eth0       1970-01-01T00:00:00.000Z  1970-01-01T00:00:03.000Z      1        0     1
+
+    Gaps on eth0
+    interface  start                     end                       cause
+    eth0       1970-01-01T00:00:01.000Z  1970-01-01T00:00:02.000Z  exited with code 70
+
+    """
 }
 
 test "an interface whose child can't start is one gap, and the others carry on" {
