@@ -26,6 +26,11 @@ type Capture {
 
 // Runs until standard input is closed, or until the simulated crash, and returns the exit code.
 pub fn run(interface: Str, simulation: Simulation) -> u8 {
+  // It samples by the key and the rate that it was sent.
+  claim before Sampler.keeps(sampler, _) {
+    last lines.parse_setup returned some(setup) and sampler == setup.sampler
+  }
+
   setup_line = io.read_stdin_line(lines.max_line_bytes) else fail error.other("no setup line")
   setup = lines.parse_setup(setup_line) else fail error.other("the setup line is malformed")
 

@@ -60,11 +60,19 @@ fn SimulationOptions.simulation(self) -> Simulation {
 
 // Returns the operator's key, or a new one if they gave none. Returns none if theirs is malformed.
 fn sampling_key() -> SecretKey? uses settings, Random {
+  // Unless the operator gave one, the key is 16 random bytes that this call drew.
+  claim settings.secret returned some(_)
+    or (result is some(key) and last Random.bytes returned drawn and key.is_made_of(drawn))
+
   secret = settings.secret("FLOWSUP_KEY") else return sampling.key_from_bytes(Random.bytes(16))
   sampling.key_from_hex(secret.expose())
 }
 
 fn supervise(interfaces: List<Text>, given: RunOptions) -> u8 {
+  claim before supervisor.run(options, _) {
+    last sampling_key returned some(key) and options.sampler == Sampler { key, rate: given.rate }
+  }
+
   key = sampling_key() else return io.report(2, "flowsup: FLOWSUP_KEY has to be 32 hex digits")
   options = supervisor.Options {
     interfaces,

@@ -40,6 +40,10 @@ type Supervisor {
 // Captures until the duration is over or a signal arrives, and returns the final report. Fails,
 // before it starts any child, if the report file can't be written.
 pub fn run(options: Options, signals: SignalQueue) -> Outcome {
+  // Every child is sent the same key and rate, however often it's restarted.
+  claim before send_setup(_, _, setup) { setup.sampler == options.sampler }
+  claim never uses Children.send except [send_setup]
+
   started = Clock.now()
   now = Clock.monotonic()
   var supervisor = Supervisor {
@@ -115,6 +119,8 @@ fn Supervisor.start_child(edit self, index: Int) {
 // The key goes through a pipe, since anyone can read a command line. If the child didn't start, its
 // input is closed, and its `exited` event says why.
 fn send_setup(edit processes: Children<Int>, index: Int, setup: Setup) uses nothing {
+  claim before Children<Int>.send(_, child, bytes) { child == index and bytes == setup.line() }
+
   if processes.send(index, setup.line()) is :full { panic("a new child has no input queued") }
 }
 

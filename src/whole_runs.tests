@@ -122,6 +122,31 @@ test "wherever a child is killed, no traffic outside a gap is missing, and none 
   })
 }
 
+// Returns the key of each setup line that a child has been sent.
+fn keys_sent() -> List<Text> {
+  List
+    .filled_by(Exec.calls.size, child => Exec.stdin_of(child))
+    .filter_map(input => input.words().get(1).map(key => copy key))
+}
+
+test "without FLOWSUP_KEY, each run draws a new key, and shows it only to its children" {
+  on_machine(() => {
+    var keys = List<Text>()
+    for _ in 0..8 {
+      sent_before = keys_sent().size
+      result = run_command("run eth0 eth1 --packets 10 --for 500ms --crash-every 1ms")
+      sent = keys_sent()[sent_before..]
+      expect sent.size >= 4 and sent.all(key => key == sent[0])
+      expect not "{result.stdout} {result.stderr} {Exec.calls}".contains(sent[0])
+      keys.push(sent[0])
+    }
+
+    // No part of the key is fixed.
+    expect Set.of(keys).size == 8
+    for at in 0..32 { expect keys.any(key => key[at] != keys[0][at]) }
+  })
+}
+
 fn saved_report() -> Text { read_file("report") else panic("no report has been saved") }
 
 test "the report can be read during the run, and is final once it's over" {
