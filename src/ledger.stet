@@ -10,12 +10,12 @@ pub type Verdict =
   | repeated     // A line with this number has been counted already.
   | skips_ahead  // The lines before it are missing.
 
-data Entry { interface: Text, line: FlowLine }
+pub spec data Entry { interface: Text, line: FlowLine }
 
 pub type Ledger {
   pub readonly totals: Map<Flow, Total> = Map(),
   line_counts: Map<Text, Count> = Map(),
-  counted: ProofOnly<List<Entry>> = proof_only([]),
+  pub readonly counted: ProofOnly<List<Entry>> = proof_only([]),
 }
   // Each total is exactly the sum of the lines that were counted for its flow.
   claim every flow: Flow {

@@ -1,12 +1,12 @@
 // One interface, and what the supervisor knows of its child. This decides what the child's output
 // means and when to start another, and the supervisor handles the processes.
 import backoff
-import streams { LineReader }
 import system
 import time
 import ./coverage { Cause, Coverage }
 import ./ledger { Ledger }
 import ./lines { Count, Message }
+import ./reading { Reading }
 
 const first_restart_delay = 100ms
 const longest_restart_delay = 5s
@@ -26,43 +26,78 @@ pub type Shard {
   pub readonly coverage: Coverage,
   pub readonly repeated_lines: Count = 0,
   failures: Count = 0,  // How many children have ended since a batch was last completed.
-  reader: LineReader,
+  pub readonly unfinished: List<u8> = [],  // What the child has written since its last newline.
 }
   // An interface is never taken to be capturing while it waits for another child.
   claim if @child is :due(_) { @coverage.state is not :capturing }
   claim if @child is :abandoned { @coverage.state is :down(_) }
 
-pub fn Shard.new(interface: Text, started: Moment, now: MonotonicTime) -> Shard {
-  Shard {
-    interface,
-    child: :due(now),
-    coverage: Coverage.new(started),
-    reader: LineReader.new_fail_fast(lines.max_line_bytes),
+spec fn Shard.reading(self, ledger: Ledger) -> Reading {
+  Reading {
+    interface: @interface,
+    phase: match (@child, @coverage.state) {
+      (:running(_), :capturing) => :capturing
+      (:running(_), _) => :not_ready
+      else => :ignored
+    },
+    until: @coverage.until,
+    last_number: ledger.lines_counted(@interface),
+    counted: ledger.counted,
   }
+}
+
+pub fn Shard.new(interface: Text, started: Moment, now: MonotonicTime) -> Shard {
+  Shard { interface, child: :due(now), coverage: Coverage.new(started) }
 }
 
 pub fn Shard.child_started(edit self, now: MonotonicTime) {
   require @child is :due(_)
 
+  claim @unfinished.is_empty()
+
   // This drops any line that the last child left unfinished. It may look valid, with a short
   // number.
-  @reader = LineReader.new_fail_fast(lines.max_line_bytes)
+  @unfinished.clear()
   @child = :running(now)
 }
 
 // Handles a piece of the child's output, which may end anywhere.
-pub fn Shard.read(edit self, edit ledger: Ledger, take output: List<u8>, now: MonotonicTime) {
-  if @child is :running(_) { @child = :running(now) }
-  while @child is :running(_) {
-    has_line = @reader.next_from_buffer(edit output, false) catch _ { return @abandon(:bad_line) }
-    if not has_line { return }
-    message = lines.parse_message(@reader.line()) else return @abandon(:bad_line)
-    @handle(edit ledger, message)
+pub fn Shard.read(edit self, edit ledger: Ledger, output: [u8], now: MonotonicTime) {
+  // Each whole line is read once, in order and unchanged, and the rest waits for the next piece.
+  claim @reading(ledger) == (old self).reading(old ledger).after_output(old @unfinished + output)
+  claim if @child is :running(_) {
+    @unfinished == reading.unfinished_line(old @unfinished + output)
   }
+
+  if @child is :running(_) { @child = :running(now) }
+  text = @unfinished + output
+  parts = text.split('\n').list()
+  spec start = @reading(ledger)
+  for done, line in parts[..parts.size - 1] {
+    invariant @reading(ledger) == start.after_lines(reading.whole_lines(text)[..done])
+
+    if @child is :running(_) { @read_line(edit ledger, line) }
+  }
+
+  if @child is not :running(_) { return }
+  @unfinished = parts[parts.size - 1]
+  if @unfinished.size >= lines.max_line_bytes { @abandon(:bad_line) }
+}
+
+fn Shard.read_line(edit self, edit ledger: Ledger, line: [u8]) {
+  require @child is :running(_)
+
+  claim @reading(ledger) == (old self).reading(old ledger).after_message(reading.message_in(line))
+
+  if line.size >= lines.max_line_bytes { return @abandon(:bad_line) }
+  message = lines.parse_message(line) else return @abandon(:bad_line)
+  @handle(edit ledger, message)
 }
 
 fn Shard.handle(edit self, edit ledger: Ledger, message: Message) {
   require @child is :running(_)
+
+  claim @reading(ledger) == (old self).reading(old ledger).after_message(message)
 
   // Only a flow line changes a total, so a gap adds nothing.
   claim if message is not :flow(_) { identical(ledger, old ledger) }

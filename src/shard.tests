@@ -115,3 +115,17 @@ test "restarts slow down until a child completes a batch" {
   rig.write("ready 1\nuntil 200\n")
   expect rig.restart() == 100ms
 }
+
+test "any figures reach the totals unchanged" (figures: List<(Count, Count)>, piece_size: u8) {
+  all_figures = figures + [(Int.max_value(), Int.max_value())]
+  var output = "ready 1\n", expected = Total {}
+  for index, (packets, bytes) in all_figures {
+    output.add("flow {index + 1} tcp 10.0.0.1:1 10.0.0.2:2 {packets} {bytes}\n")
+    expected.packets += packets
+    expected.bytes += bytes
+  }
+
+  var rig = Rig()
+  for piece in output.bytes.chunks(Int(piece_size) + 1) { rig.write(piece) }
+  expect rig.ledger.totals.values() == [expected] and rig.gaps().is_empty()
+}
