@@ -11,7 +11,7 @@
 //     until TIME
 //
 // A TIME is in milliseconds since 1970.
-import addr
+import addr { Endpoint }
 import ./flow { Header, Protocol }
 import ./sampling { Rate, Sampler }
 
@@ -81,3 +81,70 @@ pub fn parse_message(line: [u8]) -> Message? {
 fn parse_count(digits: Str) -> Count? { Count.of(try digits.parse_digits(10)) }
 
 fn parse_time(text: Str) -> Moment? { Moment.checked_from_ms(try text.to_int()) }
+
+// The text is one whole line, and this is that line without its newline.
+spec fn is_one_line(text: [u8]) -> Bool { text.find_or_end('\n') == text.size - 1 }
+
+pub proof fn a_setup_reads_back(setup: Setup) {
+  spec text = setup.line()
+  claim parse_setup(text.bytes[..text.size - 1]) == setup
+}
+
+pub proof fn a_time_reads_back(time: Moment) {
+  require time == Moment.from_ms(time.ms())
+
+  spec ready = Message.ready(time).line()
+  spec until = Message.until(time).line()
+  claim is_one_line(ready) and parse_message(ready.bytes[..ready.size - 1]) == :ready(time)
+  claim is_one_line(until) and parse_message(until.bytes[..until.size - 1]) == :until(time)
+}
+
+// That std/addr reads back its own text is only tested.
+spec fn reads_back(endpoint: Endpoint) -> Bool {
+  addr.parsed_endpoint(addr.endpoint_text(endpoint)) == some((endpoint.address, Int(endpoint.port)))
+}
+
+pub proof fn a_flow_line_reads_back(line: FlowLine) {
+  require reads_back(line.header.source), reads_back(line.header.destination)
+
+  claim if Message.flow(line).line() returns text { is_one_line(text) }
+  claim if Message.flow(line).line() returns text {
+    parse_message(text.bytes[..text.size - 1]) == :flow(line)
+  }
+
+  an_endpoint_is_one_word(line.header.source)
+  an_endpoint_is_one_word(line.header.destination)
+  number_reads_back(line.number, 0)
+  number_reads_back(line.packets, 0)
+  number_reads_back(line.bytes, 0)
+  if Message.flow(line).line() returns text {
+    spec body = text.bytes[..text.size - 1]
+    spec number = decimal(line.number)
+    spec protocol = line.header.protocol.name.bytes
+    spec source = addr.endpoint_text(line.header.source)
+    spec destination = addr.endpoint_text(line.header.destination)
+    spec packets = decimal(line.packets)
+    spec bytes = decimal(line.bytes)
+    prove body
+      == "flow"
+        + " "
+        + number
+        + " "
+        + protocol
+        + " "
+        + source
+        + " "
+        + destination
+        + " "
+        + packets
+        + " "
+        + bytes
+    prove is_utf8(body)
+    prove body.parts(' ') == ["flow".bytes, number, protocol, source, destination, packets, bytes]
+    prove Protocol.from_name(line.header.protocol.name) == line.header.protocol
+  }
+}
+
+proof fn an_endpoint_is_one_word(endpoint: Endpoint) {
+  claim every byte in addr.endpoint_text(endpoint) { byte > ' ' }
+}

@@ -61,6 +61,48 @@ pub spec fn Reading.after_output(self, output: [u8]) -> Reading {
   if is_too_long(unfinished_line(output)) { Reading { ..after, phase: :ignored } } else { after }
 }
 
+// Nothing is made up: whatever gets counted is a whole line of this interface's output.
+pub proof fn only_written_lines_are_counted(start: Reading, whole: [List<u8>]) {
+  spec counted = start.after_lines(whole).counted
+  claim start.counted.is_prefix_of(counted)
+  claim every at in start.counted.size..counted.size {
+    counted[at].interface == start.interface
+      and any line in whole { message_in(line) == some(:flow(counted[at].line)) }
+  }
+
+  claim start.after_lines(whole).interface == start.interface
+
+  if whole.size > 0 {
+    only_written_lines_are_counted(start, whole[..whole.size - 1])
+  }
+}
+
+spec fn flow_entries(interface: Text, whole: [List<u8>]) -> List<Entry> {
+  whole.flat_map(text => if message_in(text) is some(:flow(line)) {
+    [Entry { interface, line }]
+  } else {
+    []
+  })
+}
+
+// Nothing is lost: if a child keeps to the format and numbers its lines in turn, they all count.
+pub proof fn every_line_of_a_good_child_is_counted(start: Reading, whole: [List<u8>]) {
+  require start.phase is :capturing
+  require every text in whole { message_in(text) is some(:flow(_) | :until(_)) }
+
+  spec written = flow_entries(start.interface, whole)
+
+  require every at, entry in written { entry.line.number == start.last_number + 1 + at }
+
+  spec after = start.after_lines(whole)
+  claim after.counted == start.counted + written and after.phase is :capturing
+  claim after.last_number == start.last_number + written.size and after.interface == start.interface
+
+  if whole.size > 0 {
+    every_line_of_a_good_child_is_counted(start, whole[..whole.size - 1])
+  }
+}
+
 // A pipe may cut the output anywhere, and reading the pieces in turn is like reading it whole.
 pub proof fn cuts_make_no_difference(start: Reading, first: [u8], second: [u8]) {
   require first.size + second.size <= Size.max_items()
