@@ -32,7 +32,27 @@ pub type Shard {
   claim if @child is :due(_) { @coverage.state is not :capturing }
   claim if @child is :abandoned { @coverage.state is :down(_) }
 
-spec fn Shard.reading(self, ledger: Ledger) -> Reading {
+  // A restart only becomes due with its gap open.
+  claim every method {
+    if @child is :due(_) and old @child is not :due(_) { @coverage.state is :down(_) }
+  }
+
+  // No gap is ever dropped: a closed one stays as it is, and an open one goes on or gets its end.
+  claim every method {
+    @interface == old @interface and (old @coverage.closed_gaps).is_prefix_of(@coverage.closed_gaps)
+  }
+  claim every method {
+    if old @coverage.state is :down(cause) {
+      (@coverage.state == :down(cause)
+          and @coverage.until == old @coverage.until
+          and @coverage.closed_gaps == old @coverage.closed_gaps)
+        or (@coverage.closed_gaps.get(old @coverage.closed_gaps.size) is some(gap)
+          and gap.start == old @coverage.until
+          and gap.cause == cause)
+    }
+  }
+
+pub spec fn Shard.reading(self, ledger: Ledger) -> Reading {
   Reading {
     interface: @interface,
     phase: match (@child, @coverage.state) {
@@ -98,6 +118,8 @@ fn Shard.handle(edit self, edit ledger: Ledger, message: Message) {
   require @child is :running(_)
 
   claim @reading(ledger) == (old self).reading(old ledger).after_message(message)
+
+  claim before Coverage.confirm(_, time) { message == :until(time) }
 
   // Only a flow line changes a total, so a gap adds nothing.
   claim if message is not :flow(_) { identical(ledger, old ledger) }

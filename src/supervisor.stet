@@ -36,6 +36,16 @@ type Supervisor {
   next_save: MonotonicTime,
   is_stopping: Bool = false,
 }
+  // Nothing is forgotten: no counted line, no interface and no closed gap.
+  claim every method { (old @ledger.counted).is_prefix_of(@ledger.counted) }
+  claim every method { keeps_gaps(old @shards, @shards) }
+
+spec fn keeps_gaps(earlier: [Shard], later: [Shard]) -> Bool {
+  later.size == earlier.size and every index, shard in earlier {
+    later[index].interface == shard.interface
+      and shard.coverage.closed_gaps.is_prefix_of(later[index].coverage.closed_gaps)
+  }
+}
 
 // Captures until the duration is over or a signal arrives, and returns the final report. Fails,
 // before it starts any child, if the report file can't be written.
@@ -43,6 +53,14 @@ pub fn run(options: Options, signals: SignalQueue) -> Outcome {
   // Every child is sent the same key and rate, however often it's restarted.
   claim before send_setup(_, _, setup) { setup.sampler == options.sampler }
   claim never uses Children.send except [send_setup]
+
+  // No output is taken by other code, and nothing else can add to a total.
+  claim never uses Children.next except [Supervisor.handle_events]
+  claim never uses Ledger.add except [Supervisor.handle_event]
+  claim Ledger.new.calls.size <= 1
+
+  // Time only counts as captured on a child's word.
+  claim never uses coverage.Coverage.confirm except [Shard.handle]
 
   started = Clock.now()
   now = Clock.monotonic()
@@ -99,6 +117,9 @@ fn Supervisor.start_due_children(edit self) {
 }
 
 fn Supervisor.start_child(edit self, index: Int) {
+  // Only `Shard.new` and `Shard.child_ended` make a child due, and the latter opens the gap.
+  proved require 0 <= index < @shards.size and @shards[index].child is :due(_)
+
   edit shard = @shards[index]
   start_options = exec.Start {
     input: :pipe,
@@ -137,14 +158,51 @@ fn capture_command(interface: Str, simulation: Simulation) -> Command {
 }
 
 fn Supervisor.handle_events(edit self) {
-  while @processes.next() is some(event) {
-    match take event {
-      :output(index, bytes) => @shards[index].read(edit @ledger, bytes, Clock.monotonic())
-      :exited(index, result) => {
-        @shards[index].child_ended(cause_of(result.status), @is_stopping, Clock.monotonic())
-      }
-      :error(_, _) | :writable(_) => panic("errors aren't piped, and the input is never full")
+  // Each event is handled once, as it came, before the next is taken.
+  claim before Supervisor.handle_event(_, event) {
+    last Children<Int>.next returned some(taken) and identical(taken, event)
+  }
+
+  claim before Supervisor.handle_event(_, _) {
+    Supervisor.handle_event.calls.size + 1 == Children<Int>.next.calls.size
+  }
+
+  claim last Children<Int>.next returned none
+
+  while @processes.next() is some(event) { @handle_event(event) }
+}
+
+fn Supervisor.handle_event(edit self, event: children.Event<Int>) {
+  // Output goes whole to its own interface's shard.
+  claim if event is :output(index, bytes) {
+    0 <= index < old @shards.size
+      and @shards.size == old @shards.size
+      and @shards[index].reading(@ledger) == (old @shards)[index].reading(old @ledger)
+        .after_output((old @shards)[index].unfinished + bytes)
+  } else {
+    identical(@ledger, old @ledger)
+  }
+
+  // Any end but a clean one that was asked for opens a gap, and makes a restart due.
+  claim if event is :exited(index, ended) and not (@is_stopping and ended.status is :exited(0)) {
+    0 <= index < @shards.size
+      and @shards[index].coverage.state is :down(_)
+      and @shards[index].child is :due(_)
+  }
+
+  // The other interfaces carry on.
+  claim if event is :output(index, _) | :exited(index, _) {
+    @shards.size == old @shards.size and every other in 0..@shards.size {
+      other == index or identical(@shards[other], (old @shards)[other])
     }
+  }
+
+  match event {
+    :output(index, bytes) => @shards[index].read(edit @ledger, bytes, Clock.monotonic())
+    :exited(index, result) => {
+      @shards[index].child_ended(cause_of(result.status), @is_stopping, Clock.monotonic())
+    }
+    :error(_, _) | :writable(_) => panic("errors aren't piped, and the input is never full")
   }
 }
 
@@ -174,6 +232,7 @@ fn cause_of(status: exec.ExitStatus) -> Cause {
 fn Supervisor.stop_children(edit self) {
   claim before Children.set_time_limit(time: time) { time == 5s }
   claim exec.start never called
+  claim last Children<Int>.is_empty returned true
 
   @is_stopping = true
   for index in 0..@shards.size {
