@@ -73,6 +73,11 @@ fn supervise(interfaces: List<Text>, given: RunOptions) -> u8 {
     last sampling_key returned some(key) and options.sampler == Sampler { key, rate: given.rate }
   }
 
+  // What's printed is the whole report.
+  claim before io.write_stdout(text) {
+    last supervisor.run returned outcome and text == outcome.report
+  }
+
   key = sampling_key() else return io.report(2, "flowsup: FLOWSUP_KEY has to be 32 hex digits")
   options = supervisor.Options {
     interfaces,

@@ -1,8 +1,10 @@
 // The text that operators read.
+import addr
 import time
 import unicode
 import ./coverage { Gap }
-import ./ledger { Ledger }
+import ./flow { Flow }
+import ./ledger { Ledger, Total }
 import ./sampling { Rate }
 import ./shard { Shard }
 
@@ -15,6 +17,10 @@ pub table Stage | title: Str {
 }
 
 pub fn render(heading: Heading, ledger: Ledger, shards: [Shard]) -> Text {
+  claim result.contains(flow_table(ledger))
+  claim result.contains(interface_table(ledger, shards, heading.now))
+  claim every shard in shards { result.contains(gap_section(shard, heading.now)) }
+
   sections: List<Text> = [
     "{heading.stage.title}, from {stamp(heading.started)} to {stamp(heading.now)}\n"
       + "1 in {heading.rate} flows is sampled. Totals aren't scaled up, and gaps aren't filled.\n",
@@ -22,24 +28,95 @@ pub fn render(heading: Heading, ledger: Ledger, shards: [Shard]) -> Text {
     "Interfaces\n" + interface_table(ledger, shards, heading.now),
   ]
 
-  (sections + shards.map(shard => gap_section(shard, heading.now))).join("\n")
+  all_sections = sections + shards.map(shard => gap_section(shard, heading.now))
+  proof joined_text_has_each_part(all_sections, "\n")
+  prove all_sections[1] == "Flows\n" + flow_table(ledger)
+  proof text_has_its_ending("Flows\n", flow_table(ledger))
+  prove all_sections[1].contains(flow_table(ledger))
+  prove all_sections[2].contains(interface_table(ledger, shards, heading.now))
+  all_sections.join("\n")
+}
+
+proof fn text_has_its_ending(start: [u8], ending: [u8]) {
+  claim (start + ending).contains(ending)
+
+  prove appears_at(start + ending, ending, start.size)
+}
+
+proof fn joined_text_has_each_part(parts: [Text], separator: Str) {
+  claim every part in parts { parts.join(separator).contains(part) }
+}
+
+type Row = List<Text>
+
+fn flow_table(ledger: Ledger) -> Text {
+  claim ledger.totals.is_empty()
+    or result == unicode.format_table(flow_rows(ledger), [:left, :left, :left, :right, :right])
+
+  if ledger.totals.is_empty() { return "none\n" }
+  unicode.format_table(flow_rows(ledger), [:left, :left, :left, :right, :right])
 }
 
 // The flows with the most bytes come first, and ties are in the order that they were first seen.
-fn flow_table(ledger: Ledger) -> Text {
-  if ledger.totals.is_empty() { return "none\n" }
-  var rows: List<List<Text>> = [["protocol", "endpoint", "endpoint", "packets", "bytes"]]
-  for entry in ledger.totals.entry_list().sorted_by(entry => -entry.value.bytes) {
+fn flow_rows(ledger: Ledger) -> List<Row> {
+  // Below the headings, there's one row for each flow, with its exact total, and no other.
+  claim result.size == 1 + ledger.totals.size
+  claim every flow, total in ledger.totals {
+    any row in result[1..] { shows_total(row, flow, total) }
+  }
+
+  var rows: List<Row> = [["protocol", "endpoint", "endpoint", "packets", "bytes"]]
+  entries = ledger.totals.entry_list().sorted_by(entry => -entry.value.bytes)
+  for done, entry in entries {
+    invariant rows.size == 1 + done
+    invariant every at in 0..done {
+      shows_total(rows[at + 1], entries[at].key, entries[at].value)
+    }
+
     flow = entry.key
     total = entry.value
     rows.push([flow.protocol.name, "{flow.low}", "{flow.high}", "{total.packets}", "{total.bytes}"])
   }
 
-  unicode.format_table(rows, [:left, :left, :left, :right, :right])
+  rows
+}
+
+spec fn shows_total(row: Row, flow: Flow, total: Total) -> Bool {
+  row.size == 5
+    and row[0] == flow.protocol.name
+    and row[1] == addr.endpoint_text(flow.low)
+    and row[2] == addr.endpoint_text(flow.high)
+    and row[3] == signed_decimal(total.packets)
+    and row[4] == signed_decimal(total.bytes)
 }
 
 fn interface_table(ledger: Ledger, shards: [Shard], now: Moment) -> Text {
-  var rows: List<List<Text>> = [["interface", "from", "until", "lines", "repeats", "gaps"]]
+  claim result == unicode.format_table(interface_rows(ledger, shards, now), [
+    :left,
+    :left,
+    :left,
+    :right,
+    :right,
+    :right,
+  ])
+
+  unicode.format_table(interface_rows(ledger, shards, now), [
+    :left,
+    :left,
+    :left,
+    :right,
+    :right,
+    :right,
+  ])
+}
+
+fn interface_rows(ledger: Ledger, shards: [Shard], now: Moment) -> List<Row> {
+  claim result.size == 1 + shards.size
+  claim every index, shard in shards {
+    shows_span(result[1 + index], shard.interface, shard.coverage.from, shard.coverage.until)
+  }
+
+  var rows: List<Row> = [["interface", "from", "until", "lines", "repeats", "gaps"]]
   for shard in shards {
     rows.push([
       shard.interface,
@@ -51,20 +128,40 @@ fn interface_table(ledger: Ledger, shards: [Shard], now: Moment) -> Text {
     ])
   }
 
-  unicode.format_table(rows, [:left, :left, :left, :right, :right, :right])
+  rows
 }
 
 fn gap_section(shard: Shard, now: Moment) -> Text {
-  gaps = shard.coverage.gaps(now)
+  claim shard.coverage.gaps(now).is_empty()
+    or result.ends_with(unicode.format_table(gap_rows(shard, now), []))
+
   title = "Gaps on {shard.interface}\n"
-  if gaps.is_empty() { return title + "none\n" }
-  var rows: List<List<Text>> = [["interface", "start", "end", "cause"]]
+  rows = gap_rows(shard, now)
+  title + if rows.size == 1 { "none\n" } else { unicode.format_table(rows, []) }
+}
+
+fn gap_rows(shard: Shard, now: Moment) -> List<Row> {
+  // Below the headings, there's one row for each gap, with its interface, start and end.
+  claim result.size == 1 + shard.coverage.gaps(now).size
+  claim every index, gap in shard.coverage.gaps(now) {
+    shows_span(result[1 + index], shard.interface, gap.start, gap.end)
+  }
+
+  gaps = shard.coverage.gaps(now)
+  var rows: List<Row> = [["interface", "start", "end", "cause"]]
   for index, gap in gaps {
     is_open = shard.coverage.state is :down(_) and index == gaps.size - 1
     rows.push([shard.interface, stamp(gap.start), stamp(gap.end), describe(gap, is_open)])
   }
 
-  title + unicode.format_table(rows, [])
+  rows
+}
+
+spec fn shows_span(row: Row, interface: Str, start: Moment, end: Moment) -> Bool {
+  row.size >= 3
+    and row[0] == interface
+    and row[1] == time.format_ms(start)
+    and row[2] == time.format_ms(end)
 }
 
 fn describe(gap: Gap, is_open: Bool) -> Text {

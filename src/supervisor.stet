@@ -59,6 +59,15 @@ pub fn run(options: Options, signals: SignalQueue) -> Outcome {
   claim never uses Ledger.add except [Supervisor.handle_event]
   claim Ledger.new.calls.size <= 1
 
+  // The final report is made once every child has ended.
+  claim before Supervisor.report(_, stage) {
+    stage is :interim or Supervisor.stop_children returned _
+  }
+
+  claim if succeeds {
+    last Supervisor.report(_, stage) returned text and stage is :final and text == result.report
+  }
+
   // Time only counts as captured on a child's word.
   claim never uses coverage.Coverage.confirm except [Shard.handle]
 
@@ -266,6 +275,14 @@ fn Supervisor.try_to_save(self, text: Str) -> Bool {
 }
 
 fn Supervisor.report(self, stage: Stage) -> Text {
+  // It shows every interface, and a gap that's still open ends at the present time.
+  claim last Clock.now returned now
+    and result == report.render(
+      Heading { stage, started: @started, now, rate: @options.sampler.rate },
+      @ledger,
+      @shards,
+    )
+
   heading = Heading { stage, started: @started, now: Clock.now(), rate: @options.sampler.rate }
   report.render(heading, @ledger, @shards)
 }
