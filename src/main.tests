@@ -62,3 +62,23 @@ test "a wrong command line or key starts nothing" with scenarios {
       == CommandResult { exit_code: 2, stderr: "flowsup: FLOWSUP_KEY has to be 32 hex digits\n" }
   })
 }
+
+test "an interface's name has to be one word" with scenarios {
+  with_tool(() => {
+    name = each("", "eth 0", "eth\t0", "eth0\n", "eth\u{1b}0", "eth\u{a0}0")
+    result = run_command("run --for 1ms '{name}'")
+    expect result.exit_code == 2 and result.stderr.contains("has to be one word")
+    expect Exec.calls.is_empty()
+  })
+}
+
+test "a child refuses a second setup line, and doesn't repeat it" with scenarios {
+  with_tool(() => {
+    child = start_command("capture eth0")
+    child.type_text("setup {test_key_hex} 1 1\n")
+    wait(100ms)
+    child.type_text("setup {test_key_hex} 2 1\n")
+    expect child.wait_for_exit(1s) == 1
+    expect child.stderr() == "flowsup: capture on eth0: there's more input after the setup line\n"
+  })
+}

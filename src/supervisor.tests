@@ -220,3 +220,34 @@ test "the supervisor waits before each restart, and never gives up" {
   expect Exec.calls.size == if margin < 0ms { children - 1 } else { children }
   expect gaps(report, "eth0").size == 1
 }
+
+test "a run with hundreds of restarts reports each gap, and counts each line once" {
+  sim.set_max_delay(0ms)
+
+  // Each child writes the last one's line again, and is cut off in the middle of a third.
+  for life in 1..=300 {
+    flow_lines = "{flow(life, 1 << 40)}{flow(life + 1, 1 << 40)}{flow(life + 2, 777).trim_end()}"
+    next_child("eth0", [:stdout("ready {life * 2}\nuntil {life * 2 + 1}\n{flow_lines}")], code: 70)
+  }
+
+  next_child("eth0", [:stdout("ready 602\n"), :read_to_end])
+  report = run_for(35s)  // The restarts take 30 s.
+  expect total_bytes(report) == ["{301 * (1 << 40)}"]
+  expect gaps(report, "eth0") == List.filled_by(300, done => {
+    start = done * 2 + 3
+    "00.{start.zero_pad(3)}Z 00.{(start + 1).zero_pad(3)}Z exited with code 70"
+  })
+}
+
+test "a start that the system refuses is a gap with its reason, and is tried again" {
+  Exec.spawn.answer_next(:failed(:denied))
+  next_child("eth0", [:stdout("ready 2000\n"), :read_to_end])
+  [gap] = gaps(run_for(5s), "eth0") else panic("there isn't one gap")
+  expect gap.ends_with(" 02 couldn't start: access is denied")
+}
+
+test "a last batch that ends in the middle of a line has just its whole lines counted" {
+  last_batch = "{flow(1, 100)}until 1000\n{flow(2, 2000).trim_end()}"
+  next_child("eth0", [:stdout("ready 0\n"), :read_to_end, :stdout(last_batch)], code: each(0, 70))
+  expect total_bytes(run_for(2s)) == ["100"]
+}

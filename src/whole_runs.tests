@@ -188,6 +188,33 @@ test "a full disk loses no traffic, and the exit code says if the final report w
   })
 }
 
+test "a final report that can't be printed is still saved, and the exit code says so" {
+  on_machine(() => {
+    process = start_command(arguments("--for 500ms --report report"))
+    process.close_output()
+    expect process.wait_for_exit(2s) == 1 and process.stderr().contains("the report wasn't printed")
+    expect saved_report().starts_with("Final report")
+    expect reported_totals(saved_report()) == totals_outside_gaps(saved_report())
+  })
+}
+
+test "by default, one flow in four is sampled and the report is saved every five seconds" {
+  on_machine(() => {
+    _ = start_command("run eth0 --packets 10 --report report")
+    wait(1s)
+    first = saved_report()
+    expect first.contains("\n1 in 4 flows is sampled.")
+    wait(3900ms)
+    expect saved_report() == first
+    wait(400ms)
+    second = saved_report()
+    wait(4500ms)
+    expect second != first and saved_report() == second
+    wait(1s)
+    expect saved_report() != second
+  })
+}
+
 test "a report file that can't be written is refused at the start" {
   on_machine(() => {
     result = run_command("run eth0 --report missing/report")
