@@ -64,13 +64,19 @@ fn sampling_key() -> SecretKey? uses settings, Random {
   claim settings.secret returned some(_)
     or (result is some(key) and last Random.bytes returned drawn and key.is_made_of(drawn))
 
+  // If they did, it's just what they gave.
+  claim settings.secret returned none or settings.Secret.expose called
+  claim after settings.Secret.expose(_) returned digits { result == sampling.key_from_hex(digits) }
+
   secret = settings.secret("FLOWSUP_KEY") else return sampling.key_from_bytes(Random.bytes(16))
   sampling.key_from_hex(secret.expose())
 }
 
 fn supervise(interfaces: List<Text>, given: RunOptions) -> u8 {
   claim before supervisor.run(options, _) {
-    last sampling_key returned some(key) and options.sampler == Sampler { key, rate: given.rate }
+    last sampling_key returned some(key)
+      and options.sampler == Sampler { key, rate: given.rate }
+      and options.interfaces == interfaces
   }
 
   // What's printed is the whole report.

@@ -59,6 +59,13 @@ pub fn run(options: Options, signals: SignalQueue) -> Outcome {
   claim never uses Ledger.add except [Supervisor.handle_event]
   claim Ledger.new.calls.size <= 1
 
+  // Each report has the interfaces that were asked for, and is saved whole.
+  claim before Supervisor.report(supervisor, _) {
+    supervisor.shards.map(shard => shard.interface) == options.interfaces
+  }
+
+  claim before io.save(_, saved, _) { last Supervisor.report returned text and saved == text }
+
   // The final report is made once every child has ended.
   claim before Supervisor.report(_, stage) {
     stage is :interim or Supervisor.stop_children returned _
@@ -96,7 +103,7 @@ pub fn run(options: Options, signals: SignalQueue) -> Outcome {
 fn Supervisor.supervise(edit self, end: MonotonicTime, signals: SignalQueue) {
   while Clock.monotonic() < end {
     @save_if_due()
-    @start_due_children()
+    @start_due_children(Clock.monotonic())
 
     // A start that fails leaves an event, and with one pending, `wait` would read from no child.
     @handle_events()
@@ -114,20 +121,39 @@ fn Supervisor.supervise(edit self, end: MonotonicTime, signals: SignalQueue) {
 
 // Returns when there will next be something to do, even if no child writes or exits.
 fn Supervisor.next_deadline(self) -> MonotonicTime {
+  claim every shard in @shards { result <= shard.deadline() }
+
   var deadline = @next_save
   for shard in @shards { deadline = min(deadline, shard.deadline()) }
   deadline
 }
 
-fn Supervisor.start_due_children(edit self) {
+fn Supervisor.start_due_children(edit self, now: MonotonicTime) {
+  // It never gives up, and never starts a child early.
+  claim every index, shard in old @shards {
+    if shard.child is :due(time) and time <= now {
+      @shards[index].child is :running(_)
+    } else {
+      identical(@shards[index], shard)
+    }
+  }
+
   for index in 0..@shards.size {
-    if @shards[index].child is :due(time) and time <= Clock.monotonic() { @start_child(index) }
+    if @shards[index].child is :due(time) and time <= now { @start_child(index) }
   }
 }
 
 fn Supervisor.start_child(edit self, index: Int) {
   // Only `Shard.new` and `Shard.child_ended` make a child due, and the latter opens the gap.
   proved require 0 <= index < @shards.size and @shards[index].child is :due(_)
+
+  // It carries on its interface's numbering, or its lines would be ignored as repeats.
+  claim before send_setup(_, child, setup) {
+    child == index
+      and setup.first_number == (old @ledger).lines_counted((old @shards)[index].interface) + 1
+  }
+
+  claim exec.start called and send_setup called
 
   edit shard = @shards[index]
   start_options = exec.Start {
