@@ -5,7 +5,7 @@ import tasks
 import ./flow { Header }
 import ./lines { Count, FlowLine, LineNumber, Message }
 import ./sampling { Sampler }
-import ./wire { Traffic }
+import ./wire { Packet, Traffic }
 
 const batch_interval = 200ms
 const crash_exit_code: u8 = 70
@@ -83,12 +83,7 @@ fn wait_for_stop(time: Duration) -> Bool {
 fn Capture.flow_lines(edit self, end_ms: Int) -> Text {
   var tallies = Map<Header, Tally>()
   for ms in @next_ms..end_ms {
-    for packet in @traffic.packets(@interface, ms) {
-      if not @sampler.keeps(packet.header) { continue }
-      edit tally = tallies.get_or_insert(packet.header, Tally {})
-      tally.packets += 1
-      tally.bytes += packet.bytes
-    }
+    tally_sampled(edit tallies, @sampler, @traffic.packets(@interface, ms))
   }
 
   @next_ms = end_ms
@@ -100,4 +95,34 @@ fn Capture.flow_lines(edit self, end_ms: Int) -> Text {
   }
 
   text
+}
+
+fn tally_sampled(edit tallies: Map<Header, Tally>, sampler: Sampler, packets: [Packet]) {
+  // The sampler alone decides: each packet that it keeps is tallied once, and no other is.
+  claim every header: Header {
+    tally_of(tallies, header).packets
+      == tally_of(old tallies, header).packets
+        + packets.count(packet => packet.header == header and sampler.keeps(packet.header))
+  }
+
+  claim every header: Header {
+    tally_of(tallies, header).bytes
+      == tally_of(old tallies, header).bytes
+        + packets.sum(packet => if packet.header == header and sampler.keeps(packet.header) {
+          packet.bytes
+        } else {
+          0
+        })
+  }
+
+  for packet in packets {
+    if not sampler.keeps(packet.header) { continue }
+    edit tally = tallies.get_or_insert(packet.header, Tally {})
+    tally.packets += 1
+    tally.bytes += packet.bytes
+  }
+}
+
+spec fn tally_of(tallies: Map<Header, Tally>, header: Header) -> Tally {
+  tallies.get(header) else Tally {}
 }

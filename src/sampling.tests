@@ -24,6 +24,16 @@ test "about one flow in the rate is sampled, and another key picks others" {
   expect 60 < ours.count(port => theirs.has(port)) < 140
 }
 
+test "every bit of the key affects which flows are sampled" {
+  usual = sampled_ports(Sampler { key: key_of([0; 16]), rate: 2 }, "10.0.0.1", "192.0.2.1", 64)
+  for bit in 0..128 {
+    var bytes: [u8; 16] = [0; 16]
+    bytes[bit / 8] = u8(1 << (bit % 8))
+    sampler = Sampler { key: key_of(bytes), rate: 2 }
+    expect sampled_ports(sampler, "10.0.0.1", "192.0.2.1", 64) != usual
+  }
+}
+
 test "a key is exactly 32 hex digits" {
   expect key_from_hex(test_key_hex) == test_key
   for digits in ["", "0001", "{test_key_hex}00", test_key_hex.replace("f", "g")] {
