@@ -113,11 +113,6 @@ pub proof fn cuts_make_no_difference(start: Reading, first: [u8], second: [u8]) 
 
   parts_of_joined(first, second)
   prove whole_lines(first + second) == whole_lines(first) + whole_lines(rest)
-  after_joined_lines(start, whole_lines(first), whole_lines(rest))
-  ignored_stays_ignored(
-    Reading { ..start.after_lines(whole_lines(first)), phase: :ignored },
-    whole_lines(rest),
-  )
   if is_too_long(unfinished_line(first)) and whole_lines(rest).size > 0 {
     after_joined_lines(
       start.after_lines(whole_lines(first)),
@@ -138,11 +133,7 @@ proof fn parts_of_joined(first: [u8], second: [u8]) {
   decreases first.size
 
   end = first.find_or_end('\n')
-  if end < first.size {
-    parts_of_joined(first[end + 1..], second)
-    prove first + second == first[..end] + ['\n'] + (first[end + 1..] + second)
-    parts_join(first[..end], '\n', first[end + 1..] + second)
-  }
+  if end < first.size { parts_of_joined(first[end + 1..], second) }
 }
 
 proof fn after_joined_lines(start: Reading, first: [List<u8>], second: [List<u8>]) {
