@@ -75,8 +75,9 @@ pub fn run(options: Options, signals: SignalQueue) -> Outcome {
     last Supervisor.report(_, stage) returned text and stage is :final and text == result.report
   }
 
-  // Time only counts as captured on a child's word.
+  // Time only counts as captured, and a gap only ends, on a child's word.
   claim never uses coverage.Coverage.confirm except [Shard.handle]
+  claim never uses coverage.Coverage.resume except [Shard.handle]
 
   started = Clock.now()
   now = Clock.monotonic()
