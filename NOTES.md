@@ -26,6 +26,8 @@
 - A flow is a protocol and two endpoints. Only the endpoints are hashed, so TCP and UDP between the
   same two are separate flows that are sampled alike.
 - A line that a crash cut short isn't counted.
+- A line ends with a bare newline, and may have 512 bytes with it. A longer one is malformed as soon
+  as it's too long, even if it never ends.
 - A child is killed and treated as crashed if it writes a malformed line, skips a line number or is
   silent for 10 s. So is one that exits, even with 0, before it's asked to.
 - A restart waits 100 ms, and twice as long after each further failure, up to 5 s. The wait goes back
@@ -33,6 +35,7 @@
 - Restarts that fail before the child is ready make one gap, which keeps its first cause.
 - At the end of a run, each child has 5 s to write its last batch. One that's late, as under more
   traffic than the box can handle, is killed and leaves a gap.
+- An empty `FLOWSUP_KEY` counts as none, so the run draws its own key.
 - Times are the box's clock, in UTC. If it's set back during a gap, the gap may end before it starts.
 - An interface's name is one word, and can't be given twice.
 - A report file that can't be written at the start is refused. If a later save fails, that's logged,
