@@ -73,7 +73,7 @@ pub fn Shard.new(interface: Text, started: Moment, now: MonotonicTime) -> Shard 
 pub fn Shard.child_started(edit self, now: MonotonicTime) {
   require @child is :due(_)
 
-  claim @unfinished.is_empty()
+  claim @unfinished.is_empty() and @child == :running(now)
 
   // This drops any line that the last child left unfinished. It may look valid, with a short
   // number.
@@ -88,6 +88,9 @@ pub fn Shard.read(edit self, edit ledger: Ledger, output: [u8], now: MonotonicTi
   claim if @child is :running(_) {
     @unfinished == reading.unfinished_line(old @unfinished + output)
   }
+
+  // Any output ends a silence.
+  claim if @child is :running(heard_at) { heard_at == now }
 
   if @child is :running(_) { @child = :running(now) }
   text = @unfinished + output

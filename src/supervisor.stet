@@ -52,6 +52,7 @@ spec fn keeps_gaps(earlier: [Shard], later: [Shard]) -> Bool {
 pub fn run(options: Options, signals: SignalQueue) -> Outcome {
   // Every child is sent the same key and rate, however often it's restarted.
   claim before send_setup(_, _, setup) { setup.sampler == options.sampler }
+  claim never uses exec.start except [Supervisor.start_child]
   claim never uses Children.send except [send_setup]
 
   // No output is taken by other code, and nothing else can add to a total.
@@ -204,6 +205,7 @@ fn Supervisor.handle_events(edit self) {
   }
 
   claim last Children<Int>.next returned none
+  claim Supervisor.handle_event.calls.size + 1 == Children<Int>.next.calls.size
 
   while @processes.next() is some(event) { @handle_event(event) }
 }
