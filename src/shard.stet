@@ -98,6 +98,7 @@ pub fn Shard.read(edit self, edit ledger: Ledger, output: [u8], now: MonotonicTi
   spec start = @reading(ledger)
   for done, line in parts[..parts.size - 1] {
     invariant @reading(ledger) == start.after_lines(reading.whole_lines(text)[..done])
+    invariant if @child is :running(heard_at) { heard_at == now }
 
     if @child is :running(_) { @read_line(edit ledger, line) }
   }
@@ -111,6 +112,7 @@ fn Shard.read_line(edit self, edit ledger: Ledger, line: [u8]) {
   require @child is :running(_)
 
   claim @reading(ledger) == (old self).reading(old ledger).after_message(reading.message_in(line))
+  claim @child == old @child or @child is :abandoned
 
   if line.size >= lines.max_line_bytes { return @abandon(:bad_line) }
   message = lines.parse_message(line) else return @abandon(:bad_line)
