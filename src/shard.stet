@@ -98,7 +98,6 @@ pub fn Shard.read(edit self, edit ledger: Ledger, output: [u8], now: MonotonicTi
   spec start = @reading(ledger)
   for done, line in parts[..parts.size - 1] {
     invariant @reading(ledger) == start.after_lines(reading.whole_lines(text)[..done])
-    invariant if @child is :running(heard_at) { heard_at == now }
 
     if @child is :running(_) { @read_line(edit ledger, line) }
   }
