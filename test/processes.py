@@ -70,16 +70,21 @@ def a_killed_child_leaves_one_gap_and_ctrl_c_leaves_none():
 
 
 def a_suspended_supervisor_blames_no_child():
-    supervisor = start()
-    wait_until(lambda: child_on(supervisor, "eth1"))
+    # One wait only reads from 64 children, so it takes several to hear from all of the second lot.
+    supervisors = [start(), start(*(f"eth{number}" for number in range(2, 250)))]
+    wait_until(lambda: child_on(supervisors[0], "eth1") and child_on(supervisors[1], "eth249"))
     time.sleep(0.5)
-    supervisor.send_signal(signal.SIGSTOP)
-    time.sleep(11)  # This is longer than a child may be silent.
-    supervisor.send_signal(signal.SIGCONT)
-    time.sleep(0.5)
-    supervisor.terminate()
-    report, _ = supervisor.communicate(timeout=20)
-    assert [row[5] for row in rows(report, "Interfaces")] == ["0", "0"], report
+
+    # The suspension is longer than a child may be silent.
+    for sent, pause in [(signal.SIGSTOP, 11), (signal.SIGCONT, 0.5), (signal.SIGTERM, 0)]:
+        for supervisor in supervisors:
+            supervisor.send_signal(sent)
+        time.sleep(pause)
+
+    for supervisor, interfaces in zip(supervisors, [2, 250]):
+        report, _ = supervisor.communicate(timeout=20)
+        gaps = [int(row[5]) for row in rows(report, "Interfaces")]
+        assert gaps == [0] * interfaces, f"{sum(gaps)} gaps on {len(gaps)} interfaces"
 
 
 def a_busy_supervisor_still_hears_a_signal():
