@@ -30,6 +30,8 @@
   as it's too long, even if it never ends.
 - A child is killed and treated as crashed if it writes a malformed line, skips a line number or is
   silent for 10 s. So is one that exits, even with 0, before it's asked to.
+- If the supervisor is held up, as by Ctrl-Z or a slow save, that counts as at most 1 s of a child's
+  silence. So a hung child takes longer to notice, though its gap starts at the same time.
 - A restart waits 100 ms, and twice as long after each further failure, up to 5 s. The wait goes back
   to 100 ms once a child completes a batch. The supervisor never gives up.
 - Restarts that fail before the child is ready make one gap, which keeps its first cause.

@@ -14,9 +14,13 @@ const longest_restart_delay = 5s
 // A healthy child writes several times a second, even if there's no traffic.
 const silence_limit = 10s
 
+// Silence is checked at least this often. Any more time between two checks is time in which the
+// supervisor was held up and wasn't reading, so it doesn't count against a child.
+const check_interval = 1s
+
 pub type Child =
   | due(start_at: MonotonicTime)
-  | running(heard_at: MonotonicTime)
+  | running(silence: Duration, as_of: MonotonicTime)
   | abandoned  // It misbehaved, so it has to be killed, and the rest of its output is ignored.
   | stopped    // It finished its last batch when it was asked to.
 
@@ -56,8 +60,8 @@ pub spec fn Shard.reading(self, ledger: Ledger) -> Reading {
   Reading {
     interface: @interface,
     phase: match (@child, @coverage.state) {
-      (:running(_), :capturing) => :capturing
-      (:running(_), _) => :not_ready
+      (:running(_, _), :capturing) => :capturing
+      (:running(_, _), _) => :not_ready
       else => :ignored
     },
     until: @coverage.until,
@@ -73,42 +77,42 @@ pub fn Shard.new(interface: Text, started: Moment, now: MonotonicTime) -> Shard 
 pub fn Shard.child_started(edit self, now: MonotonicTime) {
   require @child is :due(_)
 
-  claim @unfinished.is_empty() and @child == :running(now)
+  claim @unfinished.is_empty() and @child == :running(0s, now)
 
   // This drops any line that the last child left unfinished. It may look valid, with a short
   // number.
   @unfinished.clear()
-  @child = :running(now)
+  @child = :running(0s, now)
 }
 
 // Handles a piece of the child's output, which may end anywhere.
 pub fn Shard.read(edit self, edit ledger: Ledger, output: [u8], now: MonotonicTime) {
   // Each whole line is read once, in order and unchanged, and the rest waits for the next piece.
   claim @reading(ledger) == (old self).reading(old ledger).after_output(old @unfinished + output)
-  claim if @child is :running(_) {
+  claim if @child is :running(_, _) {
     @unfinished == reading.unfinished_line(old @unfinished + output)
   }
 
   // Any output ends a silence.
-  claim if @child is :running(heard_at) { heard_at == now }
+  claim if @child is :running(silence, as_of) { silence == 0s and as_of == now }
 
-  if @child is :running(_) { @child = :running(now) }
+  if @child is :running(_, _) { @child = :running(0s, now) }
   text = @unfinished + output
   parts = text.split('\n').list()
   spec start = @reading(ledger)
   for done, line in parts[..parts.size - 1] {
     invariant @reading(ledger) == start.after_lines(reading.whole_lines(text)[..done])
 
-    if @child is :running(_) { @read_line(edit ledger, line) }
+    if @child is :running(_, _) { @read_line(edit ledger, line) }
   }
 
-  if @child is not :running(_) { return }
+  if @child is not :running(_, _) { return }
   @unfinished = parts[parts.size - 1]
   if @unfinished.size >= lines.max_line_bytes { @abandon(:bad_line) }
 }
 
 fn Shard.read_line(edit self, edit ledger: Ledger, line: [u8]) {
-  require @child is :running(_)
+  require @child is :running(_, _)
 
   claim @reading(ledger) == (old self).reading(old ledger).after_message(reading.message_in(line))
   claim @child == old @child or @child is :abandoned
@@ -119,7 +123,7 @@ fn Shard.read_line(edit self, edit ledger: Ledger, line: [u8]) {
 }
 
 fn Shard.handle(edit self, edit ledger: Ledger, message: Message) {
-  require @child is :running(_)
+  require @child is :running(_, _)
 
   claim @reading(ledger) == (old self).reading(old ledger).after_message(message)
 
@@ -154,21 +158,32 @@ fn Shard.handle(edit self, edit ledger: Ledger, message: Message) {
 pub fn Shard.deadline(self) -> MonotonicTime {
   match @child {
     :due(start_at) => start_at
-    :running(heard_at) => heard_at + silence_limit
+    :running(silence, as_of) => as_of + min(silence_limit - silence, check_interval)
     :abandoned | :stopped => MonotonicTime.distant_future()
   }
 }
 
-// Gives up on a child that has hung. All that it wrote before `read_up_to` has to have been read.
-pub fn Shard.check_silence(edit self, read_up_to: MonotonicTime) {
-  // It's given up on after ten silent seconds, and no sooner.
-  claim if old @child is :running(heard_at) and heard_at + 10s <= read_up_to {
-    @child is :abandoned
+// Counts the time since the last check as silence, and gives up on a child that has hung.
+//
+// After a hold-up, one wait isn't enough to tell whether a child has written, since it only reads
+// from some of the children that are ready, and may read from none if it has no time left.
+pub fn Shard.check_silence(edit self, now: MonotonicTime) {
+  // It's given up on after ten silent seconds, of which one hold-up is at most one.
+  claim if old @child is :running(silence, as_of) {
+    spec total = silence + min(now - as_of, 1s)
+    if total >= 10s { @child is :abandoned } else { @child == :running(total, now) }
   } else {
     identical(self, old self)
   }
 
-  if @child is :running(_) and @deadline() <= read_up_to { @abandon(:went_silent) }
+  // However long the supervisor was away, that costs nothing to a child that wasn't nearly out of
+  // time already.
+  claim if old @child is :running(silence, _) and silence < 9s { @child is :running(_, _) }
+  claim @child is :abandoned or identical(@coverage, old @coverage)
+
+  :running(silence, as_of) = @child else return
+  total = silence + min(now - as_of, check_interval)
+  if total >= silence_limit { @abandon(:went_silent) } else { @child = :running(total, now) }
 }
 
 fn Shard.abandon(edit self, cause: Cause) {

@@ -110,13 +110,10 @@ fn Supervisor.supervise(edit self, end: MonotonicTime, signals: SignalQueue) {
     // A start that fails leaves an event, and with one pending, `wait` would read from no child.
     @handle_events()
 
-    // Silence is judged by the time before the wait, so that a child isn't blamed for time in which
-    // this loop was busy or suspended.
-    wait_began = Clock.monotonic()
-    time_left = min(end, @next_deadline()) - wait_began
+    time_left = min(end, @next_deadline()) - Clock.monotonic()
     (_, signal) = tasks.race(() => @processes.wait(), () => signals.next(wait: time_left))
     @handle_events()
-    @kill_faulty_children(wait_began)
+    @kill_faulty_children(Clock.monotonic())
     if signal is not none { return }
   }
 }
@@ -134,7 +131,7 @@ fn Supervisor.start_due_children(edit self, now: MonotonicTime) {
   // It never gives up, and never starts a child early.
   claim every index, shard in old @shards {
     if shard.child is :due(time) and time <= now {
-      @shards[index].child is :running(_)
+      @shards[index].child is :running(_, _)
     } else {
       identical(@shards[index], shard)
     }
@@ -245,9 +242,9 @@ fn Supervisor.handle_event(edit self, event: children.Event<Int>) {
 }
 
 // Kills the children that have hung or misbehaved. Each is restarted once it has ended.
-fn Supervisor.kill_faulty_children(edit self, read_up_to: MonotonicTime) {
+fn Supervisor.kill_faulty_children(edit self, now: MonotonicTime) {
   for index in 0..@shards.size {
-    @shards[index].check_silence(read_up_to)
+    @shards[index].check_silence(now)
     if @shards[index].child is :abandoned { @processes.stop(index) }
   }
 }
