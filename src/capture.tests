@@ -1,4 +1,5 @@
-import ./samples { test_key }
+import system { FakeStdin, FakeStdout }
+import ./samples { test_key, test_key_hex }
 
 test "a large batch has one line for each sampled direction, with exactly its traffic" {
   // One flow makes large figures, and millions make many lines.
@@ -32,4 +33,41 @@ test "a large batch has one line for each sampled direction, with exactly its tr
     == List.filled_by(expected.size, at => first_number + at)
   expect Map.of(written, line => (line.header, (Int(line.packets), Int(line.bytes)))) == expected
   expect capture.next_number == first_number + written.size and capture.flow_lines(120) == ""
+}
+
+// A clock on which a given time passes before each read, as when the child loses its core there.
+// Like the real ones, its two readings are rounded down to microseconds, and don't tick together.
+shared type LurchingClock { pauses_ns: Deque<Int>, elapsed_ns: Int = 0 }
+
+fn LurchingClock.read(edit self, offset_ns: Int) -> Duration {
+  @elapsed_ns += @pauses_ns.pop_front() else 0
+  1us * ((@elapsed_ns + offset_ns) / 1000)
+}
+
+LurchingClock is Clock {
+  fn now(edit self) -> Moment { Moment.epoch() + @read(0) }
+  fn monotonic(edit self) -> MonotonicTime { MonotonicTime.distant_past() + @read(500) }
+  fn monotonic_micros(edit self) -> Int { @read(500).micros() }
+}
+
+// Runs a child for one batch, on one packet a millisecond. Returns how many packets it wrote, and
+// how many milliseconds it confirmed.
+fn written_and_confirmed(pauses_ns: [Int]) -> (Int, Int) {
+  var output = FakeStdout.new()
+  with Clock = LurchingClock { pauses_ns: Deque.of(pauses_ns) },
+      Stdin = FakeStdin.new("setup {test_key_hex} 1 1\n"),
+      Stdout = edit output {
+    traffic = Traffic { flows: 1, packets_per_second: 1000 }
+    expect run("eth0", Simulation { traffic, crash_every: none }) == 0
+  }
+
+  messages = output.out.utf8_lossy().lines().filter_map(line => lines.parse_message(line))
+  [:ready(start), .., :until(end)] = messages else panic("the child wrote no whole batch")
+  packets = messages.sum(message => if message is :flow(line) { line.packets } else { 0 })
+  (packets, (end - start).ms())
+}
+
+test "a child that loses its core as it starts still writes all that it confirms" {
+  (packets, confirmed_ms) = written_and_confirmed([0, 5_000_000, 200_000_000])
+  expect confirmed_ms >= 200 and packets >= confirmed_ms
 }
