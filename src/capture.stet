@@ -10,6 +10,9 @@ import ./wire { Packet, Traffic }
 const batch_interval = 200ms
 const crash_exit_code: u8 = 70
 
+// Each clock is rounded to this, so they may differ by as much about how long something took.
+const clock_tick = 1us
+
 pub type CrashInterval = Duration where it >= 1ms
 
 pub data Simulation { traffic: Traffic, crash_every: CrashInterval? }
@@ -34,8 +37,9 @@ pub fn run(interface: Str, simulation: Simulation) -> u8 {
   setup_line = io.read_stdin_line(lines.max_line_bytes) else fail error.other("no setup line")
   setup = lines.parse_setup(setup_line) else fail error.other("the setup line is malformed")
 
-  start = Clock.now()
+  // The steady clock is read before `start` and after `now`, so `age` spans all that's confirmed.
   started = Clock.monotonic()
+  start = Clock.now()
   lifetime = draw_lifetime(simulation.crash_every)
   var capture = Capture {
     interface,
@@ -51,7 +55,7 @@ pub fn run(interface: Str, simulation: Simulation) -> u8 {
     now = Clock.now()
 
     // The traffic follows the steady clock, so that setting the date doesn't invent any.
-    age = Clock.monotonic() - started
+    age = Clock.monotonic() - started + clock_tick
     batch = capture.flow_lines((start + age).ms()) + Message.until(now).line()
     if age >= lifetime {
       // A crash can cut the output anywhere, even in the middle of a number.
