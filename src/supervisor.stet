@@ -80,6 +80,14 @@ pub fn run(options: Options, signals: SignalQueue) -> Outcome {
   claim never uses coverage.Coverage.confirm except [Shard.handle]
   claim never uses coverage.Coverage.resume except [Shard.handle]
 
+  // The shards' rules about waits and silence are only true if they're told the real time.
+  claim before Supervisor.start_due_children(now: time) { last Clock.monotonic returned time }
+  claim before Supervisor.kill_faulty_children(now: time) { last Clock.monotonic returned time }
+  claim before Shard.child_started(now: time) { last Clock.monotonic returned time }
+  claim before Shard.read(now: time) { last Clock.monotonic returned time }
+  claim before Shard.child_ended(now: time) { last Clock.monotonic returned time }
+  claim never uses Shard.check_silence except [Supervisor.kill_faulty_children]
+
   started = Clock.now()
   now = Clock.monotonic()
   var supervisor = Supervisor {
@@ -153,6 +161,10 @@ fn Supervisor.start_child(edit self, index: Int) {
   }
 
   claim exec.start called and send_setup called
+
+  // Its output will go to the shard of the interface that it listens on.
+  claim before capture_command(interface, _) { interface == (old @shards)[index].interface }
+  claim before Children<Int>.add(_, child) { child == index }
 
   edit shard = @shards[index]
   start_options = exec.Start {
@@ -243,6 +255,8 @@ fn Supervisor.handle_event(edit self, event: children.Event<Int>) {
 
 // Kills the children that have hung or misbehaved. Each is restarted once it has ended.
 fn Supervisor.kill_faulty_children(edit self, now: MonotonicTime) {
+  claim before Shard.check_silence(_, time) { time == now }
+
   for index in 0..@shards.size {
     @shards[index].check_silence(now)
     if @shards[index].child is :abandoned { @processes.stop(index) }
