@@ -69,7 +69,7 @@ fn written_and_confirmed(pauses_ns: [Int]) -> (Int, Int) {
 
 test "a child that loses its core as it starts still writes all that it confirms" {
   (packets, confirmed_ms) = written_and_confirmed([0, 5_000_000, 200_000_000])
-  expect confirmed_ms >= 200 and packets >= confirmed_ms
+  expect confirmed_ms >= 200 and packets == confirmed_ms
 }
 
 test "a child writes all that it confirms, whatever time passes between its reads of the clocks" {
@@ -78,6 +78,7 @@ test "a child writes all that it confirms, whatever time passes between its read
   pauses_ns = List.filled_by(4, _ => choices[each(0..choices.size)])
   (packets, confirmed_ms) = written_and_confirmed(pauses_ns)
 
-  // Nor does it write more milliseconds of traffic than it has lived through.
+  // Nor does it write more, unless a pause is so long that it looks as if the date was set.
   expect confirmed_ms <= packets <= pauses_ns.sum().ceil_div(1_000_000) + 1
+  if pauses_ns.sum() < 1_000_000_000 { expect packets == confirmed_ms }
 }
