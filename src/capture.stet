@@ -10,8 +10,8 @@ import ./wire { Packet, Traffic }
 const batch_interval = 200ms
 const crash_exit_code: u8 = 70
 
-// Each clock is rounded to this, so they may differ by as much about how long something took.
-const clock_tick = 1us
+// The two clocks can't be read at one instant. If they differ by this much, the date has been set.
+const clock_tolerance = 1s
 
 pub type CrashInterval = Duration where it >= 1ms
 
@@ -53,10 +53,8 @@ pub fn run(interface: Str, simulation: Simulation) -> u8 {
   loop {
     is_last = wait_for_stop(batch_interval)
     now = Clock.now()
-
-    // The traffic follows the steady clock, so that setting the date doesn't invent any.
-    age = Clock.monotonic() - started + clock_tick
-    batch = capture.flow_lines((start + age).ms()) + Message.until(now).line()
+    age = Clock.monotonic() - started
+    batch = capture.flow_lines(traffic_end(now, start + age).ms()) + Message.until(now).line()
     if age >= lifetime {
       // A crash can cut the output anywhere, even in the middle of a number.
       io.write_stdout(batch.bytes[..Random.below(batch.size)])
@@ -66,6 +64,12 @@ pub fn run(interface: Str, simulation: Simulation) -> u8 {
     io.write_stdout(batch)
     if is_last { return 0 }
   }
+}
+
+// A batch's traffic ends at just the time that it confirms. But once the date has been set, it
+// follows the steady clock, so that a jump of hours or years doesn't invent that much traffic.
+fn traffic_end(now: Moment, by_steady_clock: Moment) -> Moment {
+  if -clock_tolerance < now - by_steady_clock < clock_tolerance { now } else { by_steady_clock }
 }
 
 fn draw_lifetime(average: CrashInterval?) -> Duration {
@@ -90,7 +94,7 @@ fn Capture.flow_lines(edit self, end_ms: Int) -> Text {
     tally_sampled(edit tallies, @sampler, @traffic.packets(@interface, ms))
   }
 
-  @next_ms = end_ms
+  @next_ms = max(@next_ms, end_ms)  // The clock may have been set back a little.
   var text = ""
   for header, tally in tallies {
     line = FlowLine { number: @next_number, header, packets: tally.packets, bytes: tally.bytes }

@@ -4,7 +4,8 @@ import exec { Script, ScriptStep }
 import sim
 import time
 import server/scenarios {
-  becomes_true, main_host, power_loss, read_file, run_command, set_disk_fault, start_command, wait,
+  becomes_true, main_host, move_clock, power_loss, read_file, run_command, set_disk_fault,
+  start_command, wait,
 }
 import ./main
 import ./samples { rows_of, test_key, test_key_hex }
@@ -119,6 +120,28 @@ test "wherever a child is killed, no traffic outside a gap is missing, and none 
 
     // A kill doesn't cut a batch this small, so the totals have nothing from inside the gap.
     expect reported_totals(result.stdout) == totals_outside_gaps(result.stdout)
+  })
+}
+
+test "a small correction of the clock leaves the totals exact" {
+  on_machine(() => {
+    process = start_command(arguments("--for 2s"))
+    wait(500ms)
+    move_clock(each(-900ms, -1ms, 1ms, 900ms))
+    expect process.wait_for_exit(3s) == 0
+    report = process.stdout()
+    expect gap_count(report) == 0 and reported_totals(report) == totals_outside_gaps(report)
+  })
+}
+
+test "setting the date neither invents traffic nor loses any" {
+  on_machine(() => {
+    sim.set_max_delay(0ms)
+    process = start_command("run eth0 --rate 1 --flows 1 --packets 100 --for 2s")
+    wait(500ms)
+    move_clock(each(-1h, -1s, 1s, 24h * 365))
+    expect process.wait_for_exit(3s) == 0
+    expect reported_totals(process.stdout()).values().map(total => total.0) == [200]
   })
 }
 
