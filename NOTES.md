@@ -10,7 +10,22 @@
 - **Is a packet that crosses two interfaces counted twice?** Yes, once for each. The spec asks for
   the exact sum of the shard lines, and those are two lines.
 - **Should totals outlive the supervisor?** The spec only restarts children, so each run of the
-  supervisor starts from nothing, and its report says what time it covers.
+  supervisor starts from nothing, and its report says what time it covers. A run with `--report`
+  replaces the last run's file as it starts. It could refuse to, or keep the old one beside it.
+- **Should a jump of the clock be a gap?** It isn't one. If the clock is set an hour ahead, the report
+  calls that hour captured, with no traffic in it. A box that slept would look the same. If it's set
+  back, `until` may come before `from`. Each jump could be listed as a gap of its own.
+- **Should restarts go on while the disk or the log is stuck?** They don't. Until a save ends, or
+  someone reads a full standard error, no child is read or restarted, and `--for` doesn't end the
+  run. Nor does a signal, during a save. The gaps are still reported. Saving and logging could move
+  off the main loop, but a restart would then no longer wait for its gap to be logged.
+- **May a hold-up of the supervisor cost a healthy child?** It can in two ways, and each leaves a
+  gap. The 5 s for a last batch run on during one, so that a stop stays short. And a child may need
+  over 10 s to catch up after one, as after a minute at a million packets a second. The 5 s could be
+  paused, and a child could catch up in smaller batches.
+- **Is an unfinished last batch a gap, if the child then exits with 0 as it was asked to?** No, the
+  interface's `until` just comes before that batch. The simulated child never does this, but for
+  another capture program it may be safer to call it a crash.
 
 ## Rules that must always hold
 1. A flow is sampled in both directions or in neither, and on every interface or on none.
@@ -39,6 +54,7 @@
   traffic than the box can handle, is killed and leaves a gap.
 - An empty `FLOWSUP_KEY` counts as none, so the run draws its own key.
 - Times are the box's clock, in UTC. If it's set back during a gap, the gap may end before it starts.
+- The simulated traffic follows a change of the clock by less than 1 s, and ignores a larger one.
 - An interface's name is one word, and can't be given twice.
 - A report file that can't be written at the start is refused. If a later save fails, that's logged,
   and capture and restarts go on.
