@@ -251,3 +251,15 @@ test "a last batch that ends in the middle of a line has just its whole lines co
   next_child("eth0", [:stdout("ready 0\n"), :read_to_end, :stdout(last_batch)], code: each(0, 70))
   expect total_bytes(run_for(2s)) == ["100"]
 }
+
+test "a child that exits with 0 in the middle of its last batch leaves a gap" {
+  cut_line = "flow 1 tcp 1.1.1.1:1 2.2.2.2:2 10 10"
+  next_child("eth0", [:stdout("ready 0\nuntil 1000\n"), :read_to_end, :stdout(cut_line)])
+  report = run_for(2s)
+  expect total_bytes(report).is_empty() and Exec.calls.size == 1
+
+  [gap] = rows_of(report, "Gaps on eth0") else panic("there isn't one gap")
+  expect gap[1] == "1970-01-01T00:00:01.000Z" and report.contains(" to {gap[2]}\n")
+  expect gap[3..].join(" ") == "left its last batch unfinished (still down)"
+  expect Log.lines == ["eth0: gap from {gap[1]}: left its last batch unfinished"]
+}
