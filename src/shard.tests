@@ -129,3 +129,43 @@ test "any figures reach the totals unchanged" (figures: List<(Count, Count)>, pi
   for piece in output.bytes.chunks(Int(piece_size) + 1) { rig.write(piece) }
   expect rig.ledger.totals.values() == [expected] and rig.gaps().is_empty()
 }
+
+// Repeats a line number if `is_repeat`, and otherwise takes the next one.
+type GoodLine = flow(is_repeat: Bool) | until
+
+test "wherever a child's output ends, a clean stop has a gap just if something wasn't confirmed" (
+  written: List<GoodLine>,
+  cut: u8,
+  piece_size: u8,
+) {
+  var output = "ready 1\n", confirmed = at(1), confirmed_size = output.size, number = 0
+  for index, line in written {
+    match line {
+      :flow(is_repeat) => {
+        if not is_repeat or number == 0 { number += 1 }
+        output.add(flow(number, 1))
+      }
+      :until => {
+        confirmed = at(index + 2)
+        output.add("until {confirmed.ms()}\n")
+        confirmed_size = output.size
+      }
+    }
+  }
+
+  // One more line is cut anywhere before its newline, or isn't begun.
+  next_line = each(flow(number + 1, 1), "until 900\n")
+  output.add(next_line[..each(0, Int(cut) % next_line.size)])
+
+  var rig = Rig()
+  for piece in output.bytes.chunks(Int(piece_size) + 1) { rig.write(piece) }
+  rig.shard.child_ended(:exited(0), true, rig.now)
+
+  expect rig.bytes() == number
+  expect rig.gaps().map(gap => (gap.start, gap.end, gap.cause.describe()))
+    == if output.size == confirmed_size {
+      []
+    } else {
+      [(confirmed, at(999), "left its last batch unfinished")]
+    }
+}
