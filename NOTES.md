@@ -23,9 +23,6 @@
   gap. The 5 s for a last batch run on during one, so that a stop stays short. And a child may need
   over 10 s to catch up after one, as after a minute at a million packets a second. The 5 s could be
   paused, and a child could catch up in smaller batches.
-- **Is an unfinished last batch a gap, if the child then exits with 0 as it was asked to?** No, the
-  interface's `until` just comes before that batch. The simulated child never does this, but for
-  another capture program it may be safer to call it a crash.
 
 ## Rules that must always hold
 1. A flow is sampled in both directions or in neither, and on every interface or on none.
@@ -52,6 +49,9 @@
 - Restarts that fail before the child is ready make one gap, which keeps its first cause.
 - At the end of a run, each child has 5 s to write its last batch. One that's late, as under more
   traffic than the box can handle, is killed and leaves a gap.
+- If it exits with 0, but anything follows its last `until` line (or `ready`, if it wrote none), there's
+  a gap from that time to the end of the run, with the cause `left its last batch unfinished`. Whole
+  lines still count. A line that was refused has opened that gap already, with its own cause.
 - An empty `FLOWSUP_KEY` counts as none, so the run draws its own key.
 - Times are the box's clock, in UTC. If it's set back during a gap, the gap may end before it starts.
 - The simulated traffic follows a change of the clock by less than 1 s, and ignores a larger one.

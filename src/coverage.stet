@@ -11,6 +11,7 @@ pub type Cause =
   | bad_line
   | missing_lines
   | did_not_stop
+  | unfinished_batch
 
 pub data Gap { start: Moment, end: Moment, cause: Cause }
 
@@ -120,5 +121,6 @@ pub fn Cause.describe(self) -> Text {
     :bad_line => "wrote a bad line"
     :missing_lines => "skipped a line number"
     :did_not_stop => "didn't stop in time"
+    :unfinished_batch => "left its last batch unfinished"
   }
 }

@@ -13,6 +13,7 @@ pub spec data Reading {
   interface: Text,
   phase: Phase,
   until: Moment,         // The latest time that a child has vouched for.
+  is_mid_batch: Bool,    // Whether a flow line has come since then.
   last_number: Int,      // The number of the interface's latest counted line.
   counted: List<Entry>,  // The counted lines of all interfaces, in order.
 }
@@ -38,11 +39,20 @@ pub spec fn message_in(line: [u8]) -> Message? {
 
 pub spec fn Reading.after_message(self, message: Message?) -> Reading {
   match (@phase, message) {
-    (:not_ready, some(:ready(time))) => Reading { ..self, phase: :capturing, until: time }
-    (:capturing, some(:until(time))) => Reading { ..self, until: time }
-    (:capturing, some(:flow(line))) if line.number <= @last_number => self
+    (:not_ready, some(:ready(time))) => Reading {
+      ..self,
+      phase: :capturing,
+      until: time,
+      is_mid_batch: false,
+    }
+    (:capturing, some(:until(time))) => Reading { ..self, until: time, is_mid_batch: false }
+    (:capturing, some(:flow(line))) if line.number <= @last_number => Reading {
+      ..self,
+      is_mid_batch: true,
+    }
     (:capturing, some(:flow(line))) if line.number == @last_number + 1 => Reading {
       ..self,
+      is_mid_batch: true,
       last_number: line.number,
       counted: @counted + [Entry { interface: @interface, line }],
     }

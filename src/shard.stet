@@ -22,7 +22,7 @@ pub type Child =
   | due(start_at: MonotonicTime)
   | running(silence: Duration, as_of: MonotonicTime)
   | abandoned  // It misbehaved, so it has to be killed, and the rest of its output is ignored.
-  | stopped    // It finished its last batch when it was asked to.
+  | stopped    // It exited with 0 when it was asked to.
 
 pub type Shard {
   pub readonly interface: Text,
@@ -31,6 +31,7 @@ pub type Shard {
   pub readonly repeated_lines: Count = 0,
   failures: Count = 0,  // How many children have ended since a batch was last completed.
   pub readonly unfinished: List<u8> = [],  // What the child has written since its last newline.
+  pub readonly is_mid_batch: Bool = false,  // Whether a flow line is waiting for its `until`.
 }
   // An interface is never taken to be capturing while it waits for another child.
   claim if @child is :due(_) { @coverage.state is not :capturing }
@@ -65,6 +66,7 @@ pub spec fn Shard.reading(self, ledger: Ledger) -> Reading {
       else => :ignored
     },
     until: @coverage.until,
+    is_mid_batch: @is_mid_batch,
     last_number: ledger.lines_counted(@interface),
     counted: ledger.counted,
   }
@@ -140,15 +142,21 @@ fn Shard.handle(edit self, edit ledger: Ledger, message: Message) {
       }
 
       @coverage.resume(ready)
+      @is_mid_batch = false
     }
     :until(until) if is_capturing => {
       @coverage.confirm(until)
+      @is_mid_batch = false
       @failures = 0
     }
-    :flow(line) if is_capturing => match ledger.add(@interface, line) {
-      :counted => {}
-      :repeated => @repeated_lines += 1
-      :skips_ahead => @abandon(:missing_lines)
+    :flow(line) if is_capturing => {
+      match ledger.add(@interface, line) {
+        :counted => {}
+        :repeated => @repeated_lines += 1
+        :skips_ahead => return @abandon(:missing_lines)
+      }
+
+      @is_mid_batch = true
     }
     :ready(_) | :until(_) | :flow(_) => @abandon(:bad_line)
   }
@@ -199,7 +207,11 @@ pub fn Shard.child_ended(edit self, cause: Cause, was_asked_to_stop: Bool, now: 
   claim @coverage.until == old @coverage.until
   claim @coverage.closed_gaps == old @coverage.closed_gaps
 
+  // However it ended, there's a gap if it wrote anything that it didn't confirm.
+  claim if old @is_mid_batch or not (old @unfinished).is_empty() { @coverage.state is :down(_) }
+
   if was_asked_to_stop and cause is :exited(0) and @coverage.state is :capturing {
+    if @is_mid_batch or not @unfinished.is_empty() { @record_gap(:unfinished_batch) }
     @child = :stopped
     return
   }

@@ -38,6 +38,7 @@ fn next_child(interface: Str, steps: List<ScriptStep>, code: Int = 0) {
 }
 
 fn flow(number: Int, bytes: Int) -> Text { "flow {number} tcp 10.0.0.1:1 10.0.0.2:2 1 {bytes}\n" }
+fn one_batch() -> Text { "{flow(1, 60)}until 1000\n" }
 fn total_bytes(report: Str) -> List<Text> { rows_of(report, "Flows").map(row => row[4]) }
 
 // Returns each gap as its start and end in seconds, and its cause.
@@ -65,7 +66,7 @@ test "a gap is recorded before its crashed child is restarted" {
 
 test "every child gets the same key through its input, and a restarted one its next line number" {
   next_child("eth0", [:stdout("ready 0\n{flow(1, 100)}{flow(2, 20)}")], code: 70)
-  next_child("eth1", [:stdout("ready 0\n{flow(1, 4000)}"), :read_to_end])
+  next_child("eth1", [:stdout("ready 0\n{flow(1, 4000)}until 1000\n"), :read_to_end])
   next_child("eth0", [:stdout("ready 1000\n{flow(2, 20)}{flow(3, 3)}"), :read_to_end])
   report = run_for(5s, ["eth0", "eth1"])
 
@@ -129,7 +130,7 @@ test "a child that writes a bad line is replaced" {
 }
 
 test "a signal ends the run once the last batches are in" {
-  next_child("eth0", [:stdout("ready 0\n"), :read_to_end, :sleep(1s), :stdout(flow(1, 60))])
+  next_child("eth0", [:stdout("ready 0\n"), :read_to_end, :sleep(1s), :stdout(one_batch())])
   Signals.after(2s, :term)
   report = run_for(forever)
   expect total_bytes(report) == ["60"] and gaps(report, "eth0").is_empty()
@@ -154,7 +155,7 @@ test "a child that's silent for ten seconds is replaced, and a slow one isn't" {
 test "a child has five seconds for its last batch, and the run ends when they're over" {
   sim.set_max_delay(0ms)
   delay = each(5s, 5002ms, 1h)
-  next_child("eth0", [:stdout("ready 0\n"), :read_to_end, :sleep(delay), :stdout(flow(1, 60))])
+  next_child("eth0", [:stdout("ready 0\n"), :read_to_end, :sleep(delay), :stdout(one_batch())])
   started = Clock.monotonic()
   report = run_for(2s)
   time_to_stop = Clock.monotonic() - started - 2s
