@@ -145,6 +145,26 @@ test "setting the date neither invents traffic nor loses any" {
   })
 }
 
+test "an hour that the clock skips is a gap, which is logged like any other" {
+  on_machine(() => {
+    sim.set_max_delay(0ms)
+    process = start_command("run eth0 --rate 1 --flows 1 --packets 100 --for 2s")
+    wait(500ms)
+    move_clock(1h)
+    expect process.wait_for_exit(3s) == 0
+    report = process.stdout()
+    expect reported_totals(report).values().map(total => total.0) == [200]
+
+    [row] = rows_of(report, "Interfaces") else panic("there isn't one interface")
+    [gap] = rows_of(report, "Gaps on eth0") else panic("there isn't one gap")
+    expect [gap[1], gap[2], row[2]].map(stamp => ms(stamp) - ms(row[1]))
+      == [400, 3_600_600, 3_602_000]
+    expect gap[3..].join(" ") == "the clock jumped"
+    expect process.stderr().lines()
+      == ["eth0: gap from {gap[1]}: the clock jumped", "eth0: gap from {gap[1]} ended at {gap[2]}"]
+  })
+}
+
 // Returns the key of each setup line that a child has been sent.
 fn keys_sent() -> List<Text> {
   List
