@@ -165,6 +165,57 @@ test "an hour that the clock skips is a gap, which is logged like any other" {
   })
 }
 
+// A change of the clock, by up to half a minute, or by just about the least that makes a jump.
+type ClockChange = any_size(ms: i16) | near_a_second(extra_ms: ExtraMs, is_back: Bool)
+type ExtraMs = Int where -1 <= it <= 1
+type ClockChanges = List<ClockChange> where it.size <= 6
+
+fn ClockChange.ms(self) -> Int {
+  match self {
+    :any_size(ms) => ms
+    :near_a_second(extra_ms, is_back) => if is_back { -1000 - extra_ms } else { 1000 + extra_ms }
+  }
+}
+
+test "however the clock is changed, each jump is one gap, and only corrections count as captured" (
+  changes: ClockChanges,
+) {
+  on_machine(() => {
+    sim.set_max_delay(0ms)
+    process = start_command("run eth0 eth1 --rate 1 --flows 1 --packets 100 --for 6s")
+    wait(100ms)
+
+    // Each change comes in the middle of a batch of its own, and batches are 200 ms long.
+    var jumps = List<(Int, Int)>(), corrected_ms = 0, changed_ms = 0
+    for batch, change in changes {
+      move_clock(Duration.from_ms(change.ms()))
+      wait(200ms)
+      start = batch * 200 + changed_ms
+      changed_ms += change.ms()
+      if change.ms().abs() >= 1000 {
+        jumps.push((start, start + 200 + change.ms()))
+      } else {
+        corrected_ms += change.ms()
+      }
+    }
+
+    expect process.wait_for_exit(7s) == 0
+    report = process.stdout()
+    for row in rows_of(report, "Interfaces") {
+      from = ms(row[1])
+      gaps = rows_of(report, "Gaps on {row[0]}")
+      expect gaps.map(gap => (ms(gap[1]) - from, ms(gap[2]) - from)) == jumps
+      expect gaps.all(gap => gap[3..].join(" ") == "the clock jumped")
+      expect ms(row[2]) - from == 6000 + changed_ms
+    }
+
+    // The traffic follows corrections and not jumps.
+    first_ms = ms(rows_of(report, "Interfaces")[0][1])
+    expected = 2 * ((first_ms + 6000 + corrected_ms) / 10 - first_ms / 10)
+    expect reported_totals(report).values().map(total => total.0) == [expected]
+  })
+}
+
 // Returns the key of each setup line that a child has been sent.
 fn keys_sent() -> List<Text> {
   List
