@@ -12,9 +12,10 @@
 - **Should totals outlive the supervisor?** The spec only restarts children, so each run of the
   supervisor starts from nothing, and its report says what time it covers. A run with `--report`
   replaces the last run's file as it starts. It could refuse to, or keep the old one beside it.
-- **Should a jump of the clock be a gap?** It isn't one. If the clock is set an hour ahead, the report
-  calls that hour captured, with no traffic in it. A box that slept would look the same. If it's set
-  back, `until` may come before `from`. Each jump could be listed as a gap of its own.
+- **Are corrections that come close together a jump?** A child looks at the clock once for each batch,
+  which is every 200 ms unless it's held up, and only sees the net change. So corrections that add up
+  to a second between two looks are taken for a jump, and changes that cancel out there aren't seen.
+  Looking more often would narrow that, but not close it.
 - **Should restarts go on while the disk or the log is stuck?** They don't. Until a save ends, or
   someone reads a full standard error, no child is read or restarted, and `--for` doesn't end the
   run. Nor does a signal, during a save. The gaps are still reported. Saving and logging could move
@@ -33,6 +34,7 @@
 5. A crashed child is restarted, but only after its gap has been recorded, and the other interfaces
    carry on meanwhile.
 6. The sampling key never appears in a command line, a log or a report.
+7. Time that the clock skipped in a jump is never reported as captured.
 
 ## Other rules
 - A flow is a protocol and two endpoints. Only the endpoints are hashed, so TCP and UDP between the
@@ -53,8 +55,10 @@
   a gap from that time to the end of the run, with the cause `left its last batch unfinished`. Whole
   lines still count. A line that was refused has opened that gap already, with its own cause.
 - An empty `FLOWSUP_KEY` counts as none, so the run draws its own key.
-- Times are the box's clock, in UTC. If it's set back during a gap, the gap may end before it starts.
-- The simulated traffic follows a change of the clock by less than 1 s, and ignores a larger one.
+- Times are the box's clock, in UTC.
+- An interface that's in a gap when the clock jumps just keeps that gap and its cause.
+- Smaller corrections than 1 s aren't jumps, however many there are, and nor is a pause of the
+  supervisor or a child. The simulated traffic follows corrections, and a jump adds and loses none.
 - An interface's name is one word, and can't be given twice.
 - A report file that can't be written at the start is refused. If a later save fails, that's logged,
   and capture and restarts go on.

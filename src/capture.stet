@@ -2,6 +2,7 @@
 import error
 import io
 import tasks
+import ./clocks { ClockReading }
 import ./flow { Header }
 import ./lines { Count, FlowLine, LineNumber, Message }
 import ./sampling { Sampler }
@@ -9,9 +10,6 @@ import ./wire { Packet, Traffic }
 
 const batch_interval = 200ms
 const crash_exit_code: u8 = 70
-
-// The two clocks can't be read at one instant. If they differ by this much, the date has been set.
-const clock_tolerance = 1s
 
 pub type CrashInterval = Duration where it >= 1ms
 
@@ -34,28 +32,39 @@ pub fn run(interface: Str, simulation: Simulation) -> u8 {
     last lines.parse_setup returned some(setup) and sampler == setup.sampler
   }
 
+  // It only confirms a time without a warning if it has just found that the clock didn't jump.
+  claim before Message.line(message) {
+    if message is :until(time) {
+      last ClockReading.jump_since(reading, _) returned none and reading.now == time
+    }
+  }
+
   setup_line = io.read_stdin_line(lines.max_line_bytes) else fail error.other("no setup line")
   setup = lines.parse_setup(setup_line) else fail error.other("the setup line is malformed")
 
-  // The steady clock is read before `start` and after `now`, so `age` spans all that's confirmed.
-  started = Clock.monotonic()
-  start = Clock.now()
+  start = clocks.read_clocks()
   lifetime = draw_lifetime(simulation.crash_every)
   var capture = Capture {
     interface,
     traffic: simulation.traffic,
     sampler: setup.sampler,
     next_number: setup.first_number,
-    next_ms: start.ms(),
+    next_ms: start.now.ms(),
   }
 
-  io.write_stdout(Message.ready(start).line())
+  io.write_stdout(Message.ready(start.now).line())
+  var confirmed = start, all_jumps = 0s
   loop {
     is_last = wait_for_stop(batch_interval)
-    now = Clock.now()
-    age = Clock.monotonic() - started
-    batch = capture.flow_lines(traffic_end(now, start + age).ms()) + Message.until(now).line()
-    if age >= lifetime {
+    reading = clocks.read_clocks()
+    jump = reading.jump_since(confirmed)
+    confirmed = reading
+
+    // The traffic ignores jumps, so that one of hours or years neither invents any nor loses any.
+    if jump is some(size) { all_jumps += size }
+    end: Message = if jump is none { :until(reading.now) } else { :jumped(reading.now) }
+    batch = capture.flow_lines((reading.now - all_jumps).ms()) + end.line()
+    if reading.after - start.after >= lifetime {
       // A crash can cut the output anywhere, even in the middle of a number.
       io.write_stdout(batch.bytes[..Random.below(batch.size)])
       return crash_exit_code
@@ -64,12 +73,6 @@ pub fn run(interface: Str, simulation: Simulation) -> u8 {
     io.write_stdout(batch)
     if is_last { return 0 }
   }
-}
-
-// A batch's traffic ends at just the time that it confirms. But once the date has been set, it
-// follows the steady clock, so that a jump of hours or years doesn't invent that much traffic.
-fn traffic_end(now: Moment, by_steady_clock: Moment) -> Moment {
-  if -clock_tolerance < now - by_steady_clock < clock_tolerance { now } else { by_steady_clock }
 }
 
 fn draw_lifetime(average: CrashInterval?) -> Duration {

@@ -68,17 +68,19 @@ fn written_and_confirmed(pauses_ns: [Int]) -> (Int, Int) {
 }
 
 test "a child that loses its core as it starts still writes all that it confirms" {
-  (packets, confirmed_ms) = written_and_confirmed([0, 5_000_000, 200_000_000])
+  (packets, confirmed_ms) = written_and_confirmed([0, 5_000_000, 0, 200_000_000])
   expect confirmed_ms >= 200 and packets == confirmed_ms
 }
 
 test "a child writes all that it confirms, whatever time passes between its reads of the clocks" {
   // These reach either side of a tick of each clock, and of a millisecond.
   choices = [0, 300, 600, 999_400, 5_000_000, 2_000_000_000]
-  pauses_ns = List.filled_by(4, _ => choices[each(0..choices.size)])
+
+  // It reads the clocks three times as it starts, and three times for its batch.
+  first_read = each(0, 2)
+  pauses_ns = List.filled(first_read, 0) + List.filled_by(4, _ => choices[each(0..choices.size)])
   (packets, confirmed_ms) = written_and_confirmed(pauses_ns)
 
-  // Nor does it write more, unless a pause is so long that it looks as if the date was set.
-  expect confirmed_ms <= packets <= pauses_ns.sum().ceil_div(1_000_000) + 1
-  if pauses_ns.sum() < 1_000_000_000 { expect packets == confirmed_ms }
+  // Nor does it write more, or take a pause for a jump of the clock.
+  expect packets == confirmed_ms and packets <= pauses_ns.sum().ceil_div(1_000_000) + 1
 }

@@ -12,6 +12,7 @@ pub type Cause =
   | missing_lines
   | did_not_stop
   | unfinished_batch
+  | clock_jumped
 
 pub data Gap { start: Moment, end: Moment, cause: Cause }
 
@@ -52,7 +53,7 @@ pub fn Coverage.new(now: Moment) -> Coverage {
   Coverage { state: :starting, from: now, until: now, closed_gaps: [], confirmed: proof_only([]) }
 }
 
-// A new child has been capturing since `time`.
+// A child has been capturing since `time`. It's a new one, or the clock has jumped.
 pub fn Coverage.resume(edit self, time: Moment) {
   require @state is not :capturing
 
@@ -122,5 +123,6 @@ pub fn Cause.describe(self) -> Text {
     :missing_lines => "skipped a line number"
     :did_not_stop => "didn't stop in time"
     :unfinished_batch => "left its last batch unfinished"
+    :clock_jumped => "the clock jumped"
   }
 }

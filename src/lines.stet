@@ -10,7 +10,8 @@
 //     flow NUMBER PROTOCOL SOURCE DESTINATION PACKETS BYTES
 //     until TIME
 //
-// A TIME is in milliseconds since 1970.
+// A TIME is in milliseconds since 1970. If the clock jumped during a batch, that batch ends with
+// `until TIME jumped`.
 import addr { Endpoint }
 import ./flow { Header, Protocol }
 import ./sampling { Rate, Sampler }
@@ -31,7 +32,8 @@ pub data FlowLine { number: LineNumber, header: Header, packets: Count, bytes: C
 pub type Message =
   | ready(Moment)  // The child has been capturing since then.
   | flow(FlowLine)
-  | until(Moment)  // All that the child sampled before then has been written.
+  | until(Moment)   // All that the child sampled before then has been written.
+  | jumped(Moment)  // The same, but the clock has jumped since the last time that it gave.
 
 // This holds the secret key, so it's only for a child's standard input.
 pub fn Setup.line(self) -> Text {
@@ -42,6 +44,7 @@ pub fn Message.line(self) -> Text {
   match self {
     :ready(time) => "ready {time.ms()}\n"
     :until(time) => "until {time.ms()}\n"
+    :jumped(time) => "until {time.ms()} jumped\n"
     :flow(line) => {
       Header { protocol, source, destination } = line.header
       "flow {line.number} {protocol.name} {source} {destination} {line.packets} {line.bytes}\n"
@@ -64,6 +67,7 @@ pub fn parse_message(line: [u8]) -> Message? {
   match (try line.utf8()).split(' ').list() {
     ["ready", time] => :ready(try parse_time(time))
     ["until", time] => :until(try parse_time(time))
+    ["until", time, "jumped"] => :jumped(try parse_time(time))
     ["flow", number, protocol, source, destination, packets, bytes] => :flow(FlowLine {
       number: try LineNumber.of(try parse_count(number)),
       header: Header {
@@ -95,8 +99,10 @@ pub proof fn a_time_reads_back(time: Moment) {
 
   spec ready = Message.ready(time).line()
   spec until = Message.until(time).line()
+  spec jumped = Message.jumped(time).line()
   claim is_one_line(ready) and parse_message(ready.bytes[..ready.size - 1]) == :ready(time)
   claim is_one_line(until) and parse_message(until.bytes[..until.size - 1]) == :until(time)
+  claim is_one_line(jumped) and parse_message(jumped.bytes[..jumped.size - 1]) == :jumped(time)
 }
 
 // That std/addr reads back its own text is only tested.

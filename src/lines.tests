@@ -11,6 +11,7 @@ test "each kind of line" {
     == :flow(FlowLine { number: 7, header, packets: 3, bytes: 180 })
   expect parse_message("ready 1500") == :ready(Moment.from_ms(1500))
   expect parse_message("until 1700") == :until(Moment.from_ms(1700))
+  expect parse_message("until 1700 jumped") == :jumped(Moment.from_ms(1700))
   expect parse_setup("setup {test_key_hex} 4 8")
     == Setup { sampler: Sampler { key: test_key, rate: 4 }, first_number: 8 }
 }
@@ -20,7 +21,8 @@ test "a flow line reads back" (line: FlowLine) {
 }
 
 test "a time reads back" (ms: u32) {
-  message = each(Message.ready(Moment.from_ms(ms)), Message.until(Moment.from_ms(ms)))
+  time = Moment.from_ms(ms)
+  message = each(Message.ready(time), Message.until(time), Message.jumped(time))
   expect parse_message(without_newline(message.line())) == message
 }
 
@@ -33,6 +35,7 @@ test "a malformed message is refused" {
     "",
     "ready",
     "until soon",
+    "until 1700 late",
     "until 9223372036854775807",
     "flow 0 tcp 10.0.0.1:1 10.0.0.2:2 1 60",
     "flow 1 sctp 10.0.0.1:1 10.0.0.2:2 1 60",

@@ -45,7 +45,11 @@ pub spec fn Reading.after_message(self, message: Message?) -> Reading {
       until: time,
       is_mid_batch: false,
     }
-    (:capturing, some(:until(time))) => Reading { ..self, until: time, is_mid_batch: false }
+    (:capturing, some(:until(time) | :jumped(time))) => Reading {
+      ..self,
+      until: time,
+      is_mid_batch: false,
+    }
     (:capturing, some(:flow(line))) if line.number <= @last_number => Reading {
       ..self,
       is_mid_batch: true,
@@ -98,7 +102,7 @@ spec fn flow_entries(interface: Text, whole: [List<u8>]) -> List<Entry> {
 // Nothing is lost: if a child keeps to the format and numbers its lines in turn, they all count.
 pub proof fn every_line_of_a_good_child_is_counted(start: Reading, whole: [List<u8>]) {
   require start.phase is :capturing
-  require every text in whole { message_in(text) is some(:flow(_) | :until(_)) }
+  require every text in whole { message_in(text) is some(:flow(_) | :until(_) | :jumped(_)) }
 
   spec written = flow_entries(start.interface, whole)
 

@@ -3,7 +3,7 @@
 import backoff
 import system
 import time
-import ./coverage { Cause, Coverage }
+import ./coverage { Cause, Coverage, Gap }
 import ./ledger { Ledger }
 import ./lines { Count, Message }
 import ./reading { Reading }
@@ -131,21 +131,30 @@ fn Shard.handle(edit self, edit ledger: Ledger, message: Message) {
 
   claim before Coverage.confirm(_, time) { message == :until(time) }
 
+  // A batch in which the clock jumped is one gap, and none of its time counts as captured.
+  claim if old @coverage.state is :capturing and message is :jumped(time) {
+    @coverage.closed_gaps
+      == old @coverage.closed_gaps
+        + [Gap { start: old @coverage.until, end: time, cause: :clock_jumped }]
+  }
+
   // Only a flow line changes a total, so a gap adds nothing.
   claim if message is not :flow(_) { identical(ledger, old ledger) }
 
   is_capturing = @coverage.state is :capturing
   match message {
     :ready(ready) if not is_capturing => {
-      if @coverage.state is :down(_) {
-        log_gap(@interface, @coverage.until, " ended at {time.format_ms(ready)}")
-      }
-
-      @coverage.resume(ready)
+      @resume(ready)
       @is_mid_batch = false
     }
-    :until(until) if is_capturing => {
-      @coverage.confirm(until)
+    :until(until) | :jumped(until) if is_capturing => {
+      if message is :jumped(_) {
+        @record_gap(:clock_jumped)
+        @resume(until)
+      } else {
+        @coverage.confirm(until)
+      }
+
       @is_mid_batch = false
       @failures = 0
     }
@@ -158,7 +167,7 @@ fn Shard.handle(edit self, edit ledger: Ledger, message: Message) {
 
       @is_mid_batch = true
     }
-    :ready(_) | :until(_) | :flow(_) => @abandon(:bad_line)
+    :ready(_) | :until(_) | :jumped(_) | :flow(_) => @abandon(:bad_line)
   }
 }
 
@@ -224,6 +233,16 @@ pub fn Shard.child_ended(edit self, cause: Cause, was_asked_to_stop: Bool, now: 
 fn Shard.record_gap(edit self, cause: Cause) {
   @coverage.interrupt(cause)
   log_gap(@interface, @coverage.until, ": {cause.describe()}")
+}
+
+fn Shard.resume(edit self, since: Moment) {
+  require @child is :running(_, _) and @coverage.state is not :capturing
+
+  if @coverage.state is :down(_) {
+    log_gap(@interface, @coverage.until, " ended at {time.format_ms(since)}")
+  }
+
+  @coverage.resume(since)
 }
 
 fn log_gap(interface: Str, start: Moment, news: Str) {

@@ -216,6 +216,42 @@ test "however the clock is changed, each jump is one gap, and only corrections c
   })
 }
 
+test "an interface that's in a gap when the clock jumps just keeps that gap and its cause" {
+  on_machine(() => {
+    sim.set_max_delay(0ms)
+    Exec.register_once("/proc/self/exe", Script { code: 70 }, ["eth0"])
+    process = start_command(arguments("--for 1s"))
+    wait(50ms)
+    move_clock(each(1h, -1h))
+    expect process.wait_for_exit(2s) == 0
+    causes = interfaces.map(interface => {
+      rows_of(process.stdout(), "Gaps on {interface}").map(gap => gap[3..].join(" "))
+    })
+
+    expect causes == [["exited with code 70"], ["the clock jumped"], ["the clock jumped"]]
+  })
+}
+
+test "a jump in the last batch, or while the supervisor is held up, is one gap too" {
+  on_machine(() => {
+    sim.set_max_delay(0ms)
+    process = start_command(arguments("--for 4100ms --report report --save-every 1s"))
+    wait(500ms)
+    set_disk_fault(:slow(2s))
+    wait(1s)
+    set_disk_fault(:ok)
+    wait(each(0ms, 2550ms))
+    jump_ms = each(3_600_000, -3_600_000)
+    move_clock(Duration.from_ms(jump_ms))
+    expect process.wait_for_exit(5s) == 0
+    for interface in interfaces {
+      [gap] = rows_of(process.stdout(), "Gaps on {interface}") else panic("there isn't one gap")
+      expect gap[3..].join(" ") == "the clock jumped"
+      expect 0 < ms(gap[2]) - ms(gap[1]) - jump_ms <= 200
+    }
+  })
+}
+
 // Returns the key of each setup line that a child has been sent.
 fn keys_sent() -> List<Text> {
   List

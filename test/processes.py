@@ -87,6 +87,18 @@ def a_suspended_supervisor_blames_no_child():
         assert gaps == [0] * interfaces, f"{sum(gaps)} gaps on {len(gaps)} interfaces"
 
 
+def a_suspended_child_is_no_jump_of_the_clock():
+    supervisor = start("--report", "report", "--save-every", "100ms")
+    child = wait_until(lambda: child_on(supervisor, "eth0"))
+    wait_until(lambda: all(int(row[3]) > 0 for row in saved_rows("Interfaces")))
+    os.kill(child, signal.SIGSTOP)
+    time.sleep(2)
+    os.kill(child, signal.SIGCONT)
+    supervisor.terminate()
+    report, _ = supervisor.communicate(timeout=20)
+    assert supervisor.returncode == 0 and rows(report, "Gaps on eth0") == [], report
+
+
 def a_busy_supervisor_still_hears_a_signal():
     supervisor = start("--packets", "100000", "--flows", "100000", "--rate", "1")
     wait_until(lambda: child_on(supervisor, "eth1"))
@@ -106,5 +118,6 @@ def a_killed_supervisor_leaves_no_child():
 
 a_killed_child_leaves_one_gap_and_ctrl_c_leaves_none()
 a_suspended_supervisor_blames_no_child()
+a_suspended_child_is_no_jump_of_the_clock()
 a_busy_supervisor_still_hears_a_signal()
 a_killed_supervisor_leaves_no_child()
