@@ -16,10 +16,8 @@
   which is every 200 ms unless it's held up, and only sees the net change. So corrections that add up
   to a second between two looks are taken for a jump, and changes that cancel out there aren't seen.
   Looking more often would narrow that, but not close it.
-- **Should restarts go on while the disk or the log is stuck?** They don't. Until a save ends, or
-  someone reads a full standard error, no child is read or restarted, and `--for` doesn't end the
-  run. Nor does a signal, during a save. The gaps are still reported. Saving and logging could move
-  off the main loop, but a restart would then no longer wait for its gap to be logged.
+- **Should restarts go on while the disk is stuck?** They don't. Until a save ends, no child is read
+  or restarted, and neither `--for` nor a signal ends the run. The gaps are still reported.
 - **May a hold-up of the supervisor cost a healthy child?** It can in two ways, and each leaves a
   gap. The 5 s for a last batch run on during one, so that a stop stays short. And a child may need
   over 10 s to catch up after one, as after a minute at a million packets a second. The 5 s could be
@@ -32,9 +30,10 @@
 4. Once capture has begun on an interface, any time in which its traffic may have been missed is in
    a gap, which is reported with its interface, start and end.
 5. A crashed child is restarted, but only after its gap has been recorded, and the other interfaces
-   carry on meanwhile.
+   carry on meanwhile. A gap is recorded once the next report would show it, logged or not.
 6. The sampling key never appears in a command line, a log or a report.
 7. Time that the clock skipped in a jump is never reported as captured.
+8. A stuck log never stops capture, or hides a gap from the report.
 
 ## Other rules
 - A flow is a protocol and two endpoints. Only the endpoints are hashed, so TCP and UDP between the
@@ -62,4 +61,8 @@
 - An interface's name is one word, and can't be given twice.
 - A report file that can't be written at the start is refused. If a later save fails, that's logged,
   and capture and restarts go on.
+- A log that keeps up gets every line, in order, also in a file that's shared with the report. Lines
+  that are still waiting 0.3 s after the run ends may come after the report, but never inside it.
+- A stuck log delays the exit by at most a second, and doesn't change the exit code.
+- If standard error is closed or its disk is full, lines are lost and aren't counted.
 - Flows are listed by bytes, largest first, and ties in the order that they were first seen.

@@ -4,8 +4,11 @@ import cli
 import io
 import settings
 import sockets
+import tasks
+import unix
 import ./capture { CrashInterval, Simulation }
 import ./lines { Setup }
+import ./log { Backlog, ErrorStream, QueuedLog, StandardError }
 import ./sampling { Rate, Sampler, SecretKey }
 import ./supervisor
 import ./wire { FlowCount, PacketRate, Traffic }
@@ -14,6 +17,12 @@ import ./wire { FlowCount, PacketRate, Traffic }
 claim never uses settings.Secret.expose except [sampling_key]
 claim never uses SecretKey.hex except [Setup.line]
 claim never uses Setup.line except [supervisor.send_setup]
+
+// Nothing goes around the log, and nothing waits for it but its own task and the end of a run.
+claim never uses unix.Stderr except [StandardError.write_some]
+claim never uses ErrorStream.wait_for_room except [log.keep_writing, log.flush, log.finish]
+
+const stop_signals: [unix.SignalKind] = [:int, :term, :hup]
 
 // Samples the traffic on several interfaces, and merges it into one flow report.
 type Command =
@@ -94,8 +103,12 @@ fn supervise(interfaces: List<Text>, given: RunOptions) -> u8 {
     save_interval: given.save_every,
   }
 
-  outcome = sockets.receive_signals([:int, :term, :hup], signals => {
-    supervisor.run(options, signals)
+  outcome = sockets.receive_signals(stop_signals, signals => {
+    finished = tasks.cancel_when(() => supervisor.run(options, signals), log.keep_writing)
+
+    // The log and the report may share a pipe, so no line is written while the report is printed.
+    log.flush()
+    finished
   }) catch e {
     return io.report(2, "flowsup: the report can't be saved: {e}")
   }
@@ -107,12 +120,22 @@ fn supervise(interfaces: List<Text>, given: RunOptions) -> u8 {
   if outcome.save_failed { 1 } else { 0 }
 }
 
-fn main() -> u8 {
+fn follow_command_line() -> u8 {
   command = cli.read<Command>("flowsup") catch e { return cli.report(e) }
   match command {
     :run(interfaces, options) => supervise(interfaces, options)
     :capture(interface, options) => capture.run(interface, options.simulation()) catch e {
       io.report(1, "flowsup: capture on {interface}: {e}")
     }
+  }
+}
+
+fn main() -> u8 {
+  with ErrorStream = StandardError.open(), Backlog = log.Lines.new(), Log = QueuedLog {} {
+    code = follow_command_line()
+
+    // A signal that comes while the log is stuck mustn't change the exit code.
+    sockets.receive_signals(stop_signals, _ => log.finish())
+    code
   }
 }

@@ -78,7 +78,7 @@ def every_way_of_ending_keeps_its_exit_code_and_its_message(make_stream):
         ("run eth0 --for 1ms", "", "/dev/full", 1, "printed"),
         ("capture eth0", "", os.devnull, 1, "setup"),
     ]:
-        options = {"env": {**os.environ, "FLOWSUP_KEY": key}, "stdout": os.open(output, os.O_WRONLY)}
+        options = dict(env={**os.environ, "FLOWSUP_KEY": key}, stdout=os.open(output, os.O_WRONLY))
         with running(arguments, filled(make_stream)[1], **options) as process:
             assert process.wait(timeout=5) == code, arguments
 
@@ -102,13 +102,34 @@ def restarts_saves_and_signals_go_on_while_the_log_is_full(make_stream):
 
 def a_log_that_is_read_again_gets_what_it_missed(make_stream):
     reader, writer = filled(make_stream)
-    with running(f"run {names(10)} --crash-every 200ms --for 3s", writer) as supervisor:
+    arguments = f"run {names(10)} --crash-every 200ms --for 3s"
+    with ThreadPoolExecutor() as pool, running(arguments, writer) as supervisor:
         os.close(writer)
         time.sleep(1.5)
-        with ThreadPoolExecutor() as pool:
-            log = pool.submit(open(reader).read)
-            report, _ = supervisor.communicate(timeout=20)
+        log = pool.submit(open(reader).read)
+        report, _ = supervisor.communicate(timeout=20)
     assert_logs_each_gap(log.result(), report)
+
+
+def a_long_stall_drops_whole_lines_and_says_how_many(make_stream):
+    # Long names make megabytes of lines, each of them more than a pipe has to take at once.
+    interfaces = " ".join(name * 20_000 for name in "abcdefghijklmnopqrst")
+    file = Path(f"long_{make_stream.__name__}")
+    reader, writer = make_stream()
+    arguments = f"run {interfaces} --crash-every 1ms --report {file} --save-every 500ms"
+    with ThreadPoolExecutor() as pool, running(arguments, writer) as supervisor:
+        os.close(writer)
+        wait_until(lambda: file.exists() and file.read_text().count("code 70") >= 60)
+        log = pool.submit(open(reader).read)
+        time.sleep(1)
+        supervisor.terminate()
+        report, _ = supervisor.communicate(timeout=20)
+
+    text = log.result()
+    [dropped] = re.findall(r"(?m)^flowsup: the log was full, and dropped (\d+) lines$", text)
+    whole = re.findall(r"(?m)^[a-t]{20000}: gap from \S+Z(?:: exited .* 70| ended at \S+Z)$", text)
+    assert len(whole) + 1 == text.count("\n")
+    assert len(whole) + int(dropped) == 2 * report.count("code 70") - report.count("(still down)")
 
 
 def a_file_that_is_shared_with_the_report_gets_all_of_both():
@@ -135,5 +156,6 @@ for kind in [os.pipe, socket_pair]:
     every_way_of_ending_keeps_its_exit_code_and_its_message(kind)
     restarts_saves_and_signals_go_on_while_the_log_is_full(kind)
     a_log_that_is_read_again_gets_what_it_missed(kind)
+    a_long_stall_drops_whole_lines_and_says_how_many(kind)
 a_file_that_is_shared_with_the_report_gets_all_of_both()
 restarts_go_on_once_an_unread_pipe_has_filled()
