@@ -22,7 +22,7 @@ pub port ErrorStream {
   wait_for_room() within forever -> ready
 }
 
-// There's no Conn if the system couldn't give one, and the runtime's own log has to do.
+// There's no Conn if the system couldn't give one, as a simulated one can't. Writes then block.
 pub type StandardError { conn: net.ConnId? }
 
 pub fn StandardError.open() -> StandardError {
@@ -86,8 +86,7 @@ fn Lines.add(edit self, line: Text) {
   if not @is_empty() { line_added.wake_all() }
 }
 
-// Writes as much as there's room for. Each line is one write, which a pipe takes whole or not at
-// all.
+// Writes as much as there's room for, a line at a time, since a pipe never splits a short write.
 fn Lines.write(edit self) {
   while not @is_empty() {
     next: List<u8> = if not @rest.is_empty() {

@@ -118,6 +118,7 @@ fn Shard.read_line(edit self, edit ledger: Ledger, line: [u8]) {
 
   claim @reading(ledger) == (old self).reading(old ledger).after_message(reading.message_in(line))
   claim @child == old @child or @child is :abandoned
+  claim before Shard.handle(message: handled) { lines.parse_message(line) == some(handled) }
 
   if line.size >= lines.max_line_bytes { return @abandon(:bad_line) }
   message = lines.parse_message(line) else return @abandon(:bad_line)
@@ -197,6 +198,7 @@ pub fn Shard.check_silence(edit self, now: MonotonicTime) {
   // time already.
   claim if old @child is :running(silence, _) and silence < 9s { @child is :running(_, _) }
   claim @child is :abandoned or identical(@coverage, old @coverage)
+  claim @is_mid_batch == old @is_mid_batch and @unfinished == old @unfinished
 
   :running(silence, as_of) = @child else return
   total = silence + min(now - as_of, check_interval)

@@ -77,6 +77,7 @@ pub fn run(options: Options, signals: SignalQueue) -> Outcome {
   }
 
   // Time only counts as captured, and a gap only ends, on a child's word.
+  claim never uses Shard.handle except [Shard.read_line]
   claim never uses coverage.Coverage.confirm except [Shard.handle]
   claim never uses coverage.Coverage.resume except [Shard.handle]
 
@@ -235,6 +236,14 @@ fn Supervisor.handle_event(edit self, event: children.Event<Int>) {
     0 <= index < @shards.size
       and @shards[index].coverage.state is :down(_)
       and @shards[index].child is :due(_)
+  }
+
+  // Even a clean one leaves a gap, if the child wrote anything that it didn't confirm.
+  claim if event is :exited(index, _) {
+    0 <= index < old @shards.size
+      and @shards.size == old @shards.size
+      and (@shards[index].coverage.state is :down(_)
+        or (not (old @shards)[index].is_mid_batch and (old @shards)[index].unfinished.is_empty()))
   }
 
   // The other interfaces carry on.
