@@ -1,27 +1,10 @@
 # Notes
 
 ## Open questions about the spec
-- **Where does a gap begin?** A child holds traffic for a moment before it writes it, and a crash
-  loses that too. So a gap begins at the last time up to which the child said it had written
-  everything, and not when the crash was noticed. Whole lines that came after that still count, so
-  the totals may hold a part of the traffic from a gap's first moments.
-- **Is the wait for the first child a gap?** No, since it isn't a restart. The report says when each
-  interface's capture began. But if that child fails before it's ready, a gap starts with the run.
-- **Is a packet that crosses two interfaces counted twice?** Yes, once for each. The spec asks for
-  the exact sum of the shard lines, and those are two lines.
-- **Should totals outlive the supervisor?** The spec only restarts children, so each run of the
-  supervisor starts from nothing, and its report says what time it covers. A run with `--report`
-  replaces the last run's file as it starts. It could refuse to, or keep the old one beside it.
 - **Are corrections that come close together a jump?** A child looks at the clock once for each batch,
   which is every 200 ms unless it's held up, and only sees the net change. So corrections that add up
   to a second between two looks are taken for a jump, and changes that cancel out there aren't seen.
   Looking more often would narrow that, but not close it.
-- **Should restarts go on while the disk is stuck?** They don't. Until a save ends, no child is read
-  or restarted, and neither `--for` nor a signal ends the run. The gaps are still reported.
-- **May a hold-up of the supervisor cost a healthy child?** It can in two ways, and each leaves a
-  gap. The 5 s for a last batch run on during one, so that a stop stays short. And a child may need
-  over 10 s to catch up after one, as after a minute at a million packets a second. The 5 s could be
-  paused, and a child could catch up in smaller batches.
 
 ## Rules that must always hold
 1. A flow is sampled in both directions or in neither, and on every interface or on none.
@@ -38,13 +21,22 @@
 ## Other rules
 - A flow is a protocol and two endpoints. Only the endpoints are hashed, so TCP and UDP between the
   same two are separate flows that are sampled alike.
-- A line that a crash cut short isn't counted.
+- A packet on two interfaces counts for each.
+- A run starts from nothing, and replaces its report file as it starts.
+- A gap begins at the last confirmed time, and not when a crash was noticed. Whole lines that came
+  after that still count, so the totals may hold a part of the traffic from a gap's first moments.
+- The wait for the first child isn't a gap. But if that child fails before it's ready, a gap starts
+  with the run.
+- A line that a crash or an exit cut short isn't counted.
 - A line ends with a bare newline, and may have 512 bytes with it. A longer one is malformed as soon
   as it's too long, even if it never ends.
 - A child is killed and treated as crashed if it writes a malformed line, skips a line number or is
   silent for 10 s. So is one that exits, even with 0, before it's asked to.
 - If the supervisor is held up, as by Ctrl-Z or a slow save, that counts as at most 1 s of a child's
   silence. So a hung child takes longer to notice, though its gap starts at the same time.
+- A hold-up may cost a healthy child, always with a gap. The 5 s for a last batch run on during one,
+  and a child may need over 10 s to catch up after one.
+- A slow save may delay restarts and a stop, whether by `--for` or by a signal.
 - A restart waits 100 ms, and twice as long after each further failure, up to 5 s. The wait goes back
   to 100 ms once a child completes a batch. The supervisor never gives up.
 - Restarts that fail before the child is ready make one gap, which keeps its first cause.
@@ -64,5 +56,6 @@
 - A log that keeps up gets every line, in order, also in a file that's shared with the report. Lines
   that are still waiting 0.3 s after the run ends may come after the report, but never inside it.
 - A stuck log delays the exit by at most a second, and doesn't change the exit code.
+- The report is never dropped, so if standard output is stuck too, as with `2>&1`, the exit waits.
 - If standard error is closed or its disk is full, lines are lost and aren't counted.
 - Flows are listed by bytes, largest first, and ties in the order that they were first seen.
