@@ -94,7 +94,8 @@ fn Lines.write(edit self) {
     } else if @waiting.first() is some(line) {
       line.bytes
     } else {
-      "flowsup: the log was full, and dropped {@dropped.with_noun("line", "lines")}\n".bytes
+      noun = if @dropped == 1 { "line" } else { "lines" }
+      "flowsup: the log was full, and dropped {@dropped} {noun}\n".bytes
     }
 
     sent = ErrorStream.write_some(next)

@@ -47,12 +47,12 @@ test "a log that keeps up gets each line at once, escaped as usual" {
 
 test "once there's room again, the lines that were kept come, and one says how many weren't" {
   tasks.cancel_when(() => {
-    for number in 1..=10 { Log.line("line {number}") }
+    for number in 1..=1003 { Log.line("line {number}") }
     _ = tasks.sleep(1m)
     Socket.make_room(1000)
     _ = tasks.sleep(1s)
     expect Socket.text()
-      == "line 1\nline 2\nline 3\nflowsup: the log was full, and dropped 7 lines\n"
+      == "line 1\nline 2\nline 3\nflowsup: the log was full, and dropped 1000 lines\n"
   }, keep_writing)
 }
 
