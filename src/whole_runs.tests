@@ -177,25 +177,31 @@ fn ClockChange.ms(self) -> Int {
   }
 }
 
+fn machine_time() -> Moment { main_host().run_function(() => Clock.now()) }
+
 test "however the clock is changed, each jump is one gap, and only corrections count as captured" (
   changes: ClockChanges,
 ) {
   on_machine(() => {
     sim.set_max_delay(0ms)
     process = start_command("run eth0 eth1 --rate 1 --flows 1 --packets 100 --for 6s")
+    started = machine_time()
     wait(100ms)
 
     // Each change comes in the middle of a batch of its own, and batches are 200 ms long.
-    var jumps = List<(Int, Int)>(), corrected_ms = 0, changed_ms = 0
+    var jumps = List<(Int, Int)>(), corrected = 0s, changed_ms = 0
     for batch, change in changes {
+      // The simulated clock moves by that many milliseconds, but its microseconds change too.
+      before = machine_time()
       move_clock(Duration.from_ms(change.ms()))
+      moved = machine_time() - before
       wait(200ms)
       start = batch * 200 + changed_ms
       changed_ms += change.ms()
       if change.ms().abs() >= 1000 {
         jumps.push((start, start + 200 + change.ms()))
       } else {
-        corrected_ms += change.ms()
+        corrected += moved
       }
     }
 
@@ -210,8 +216,7 @@ test "however the clock is changed, each jump is one gap, and only corrections c
     }
 
     // The traffic follows corrections and not jumps.
-    first_ms = ms(rows_of(report, "Interfaces")[0][1])
-    expected = 2 * ((first_ms + 6000 + corrected_ms) / 10 - first_ms / 10)
+    expected = 2 * ((started + 6s + corrected).ms() / 10 - started.ms() / 10)
     expect reported_totals(report).values().map(total => total.0) == [expected]
   })
 }
