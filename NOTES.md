@@ -1,10 +1,13 @@
 # Notes
 
 ## Open questions about the spec
-- **Are corrections that come close together a jump?** A child looks at the clock once for each batch,
-  which is every 200 ms unless it's held up, and only sees the net change. So corrections that add up
-  to a second between two looks are taken for a jump, and changes that cancel out there aren't seen.
-  Looking more often would narrow that, but not close it.
+- **Is a sector of zeros near the end of a history a malformed line, or an unfinished save?** A power
+  cut can lose the middle of a save and keep its end, and the format doesn't say where a save began.
+  So a run syncs at least once a MiB, and zeros at the end of a 512-byte sector in the last MiB are
+  taken for such a loss: the slice or line that they're in, and all after it, count as unfinished. A
+  disk that later zeroes a sector there looks the same. Anywhere else, zeros make a line malformed.
+- **Should a run follow a history that's archived under it?** It doesn't. While FILE is moved,
+  replaced or changed by another program, each save fails.
 
 ## Rules that must always hold
 1. A flow is sampled in both directions or in neither, and on every interface or on none.
@@ -14,9 +17,14 @@
    a gap, which is reported with its interface, start and end.
 5. A crashed child is restarted, but only after its gap has been recorded, and the other interfaces
    carry on meanwhile. A gap is recorded once the next report would show it, logged or not.
-6. The sampling key never appears in a command line, a log or a report.
+6. The sampling key never appears in a command line, a log, a report or a history.
 7. Time that the clock skipped in a jump is never reported as captured.
 8. A stuck log never stops capture, or hides a gap from the report.
+9. Adjoining windows add up exactly to the whole history, and that to the final totals of its runs,
+   if each saved to the end.
+10. However a run or a save is cut short, nothing is counted twice, and time that the history lacks
+    is never reported as captured.
+11. Nothing that was saved in a history ever changes, apart from an unfinished last slice or line.
 
 ## Other rules
 - A flow is a protocol and two endpoints. Only the endpoints are hashed, so TCP and UDP between the
@@ -45,9 +53,11 @@
 - If it exits with 0, but anything follows its last `until` line (or `ready`, if it wrote none), there's
   a gap from that time to the end of the run, with the cause `left its last batch unfinished`. Whole
   lines still count. A line that was refused has opened that gap already, with its own cause.
-- An empty `FLOWSUP_KEY` counts as none, so the run draws its own key.
+- An empty `FLOWSUP_KEY` counts as none, so the run draws its own key, or with `--history` is refused.
 - Times are the box's clock, in UTC.
 - An interface that's in a gap when the clock jumps just keeps that gap and its cause.
+- A jump is the net change between a child's two looks at the clock, which are 200 ms apart unless
+  it's held up. So corrections may add up to one, and changes that cancel out there aren't seen.
 - Smaller corrections than 1 s aren't jumps, however many there are, and nor is a pause of the
   supervisor or a child. The simulated traffic follows corrections, and a jump adds and loses none.
 - An interface's name is one word, and can't be given twice.
@@ -59,3 +69,19 @@
 - The report is never dropped, so if standard output is stuck too, as with `2>&1`, the exit waits.
 - If standard error is closed or its disk is full, lines are lost and aren't counted.
 - Flows are listed by bytes, largest first, and ties in the order that they were first seen.
+
+## Other rules of a history
+- A save adds a slice for each interface that has confirmed anything since the last, and a gap ends a
+  slice early. After a small correction of the clock, a slice may end before it starts.
+- Lines that were counted in a gap always get a slice of their own, with no length.
+- A gap that's open at the end of a run ends at the time of the final report, and its cause doesn't
+  say "still down".
+- While saves fail, slices grow longer and not more numerous, so memory doesn't grow with the wait.
+- A last slice with no `end` is unfinished, whatever follows its first line.
+- A run only checks a history's first line and its end. It's refused if what it would keep doesn't end
+  with a whole slice or gap. An unfinished first line is dropped like any other.
+- `report` checks every line, whatever the window or the interface. A line over 1 MiB is malformed,
+  and so is one that takes a figure or a total to 2^127.
+- `report` needs a regular file with a whole first line, so it refuses a pipe or an empty file. If
+  there's no interface yet, that table says `none`. If it can't print, it exits with 1.
+- `--from` and `--to` count to the microsecond, and are printed to the millisecond.
