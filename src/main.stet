@@ -7,6 +7,7 @@ import sockets
 import tasks
 import unix
 import ./capture { CrashInterval, Simulation }
+import ./history
 import ./lines { Setup }
 import ./log { Backlog, ErrorStream, QueuedLog, StandardError }
 import ./sampling { Rate, Sampler, SecretKey }
@@ -30,7 +31,7 @@ type Command =
   | capture(interface: Interface, SimulationOptions)  // be one such child
 
 // A name is one word in a report, so it can't be blank or hold a space or a control character.
-type Interface = Text where is_one_word(it), "has to be one word"
+type Interface = Text where history.is_one_word(it), "has to be one word"
 
 // An interface that was named twice would have its traffic counted twice.
 type Interfaces = List<Interface>
@@ -55,10 +56,6 @@ data SimulationOptions {
 Command is cli.Cli
 RunOptions is cli.Cli { duration as "--for" }
 SimulationOptions is cli.Cli
-
-fn is_one_word(name: Str) -> Bool {
-  not name.is_empty() and name.chars.all(c => not c.is_space() and not c.is_unsafe_to_print())
-}
 
 fn SimulationOptions.simulation(self) -> Simulation {
   Simulation {

@@ -1,0 +1,102 @@
+// The text of a history. Each line ends with a newline, and the first is
+//
+//     flowsup history RATE KEY_WORD
+//
+// Then come slices and gaps, with each interface's in the order that they happened:
+//
+//     slice INTERFACE START END
+//     PROTOCOL ENDPOINT ENDPOINT PACKETS BYTES
+//     end
+//     gap INTERFACE START END CAUSE
+import addr
+import time
+import ./coverage { Gap }
+import ./flow { Flow, Header, Protocol }
+import ./ledger { Total }
+import ./sampling { Rate }
+
+// All of a history's runs have to sample the same flows.
+pub data Sampling { rate: Rate, key_word: Text }
+
+// One interface's traffic between two confirmed times.
+pub data TimeSlice { start: Moment, end: Moment, totals: Map<Flow, Total> }
+
+pub type Record = slice(TimeSlice) | gap(Gap)
+
+// Times are as the clock gave them, so a span may end before it starts.
+pub data Span { start: Moment, end: Moment }
+
+// Any line but the first.
+pub type Line =
+  | slice(interface: Text, Span)
+  | flow(Flow, Total)
+  | end
+  | gap(interface: Text, Span, cause: Text)
+
+pub fn Sampling.line(self) -> Text { "flowsup history {@rate} {@key_word}\n" }
+
+pub fn Record.text(self, interface: Str) -> Text {
+  match self {
+    :slice(slice) => {
+      var text = "slice {interface} {span_text(slice.start, slice.end)}\n"
+      for flow, total in slice.totals {
+        text.add("{flow.protocol.name} {flow.low} {flow.high} {total.packets} {total.bytes}\n")
+      }
+
+      text + "end\n"
+    }
+    :gap(gap) => "gap {interface} {span_text(gap.start, gap.end)} {gap.cause.describe()}\n"
+  }
+}
+
+fn span_text(start: Moment, end: Moment) -> Text { "{time.format_ms(start)} {time.format_ms(end)}" }
+
+pub fn parse_first_line(line: [u8]) -> Sampling? {
+  ["flowsup", "history", rate, key_word] = (try line.utf8()).split(' ').list() else return none
+  Sampling { rate: try Rate.of(try rate.parse_digits(10)), key_word: try parse_word(key_word) }
+}
+
+pub fn parse_line(line: [u8]) -> Line? {
+  words = (try line.utf8()).split(' ').list()
+  match words {
+    ["end"] => :end
+    ["slice", interface, start, end] =>
+      :slice(try parse_word(interface), try parse_span(start, end))
+    ["gap", interface, start, end, ..] => {
+      cause = words[4..].join(" ")
+      if cause.is_blank() or cause.chars.any(c => c.is_unsafe_to_print()) { return none }
+      :gap(try parse_word(interface), try parse_span(start, end), cause)
+    }
+    [protocol, source, destination, packets, bytes] => {
+      header = Header {
+        protocol: try Protocol.from_name(protocol),
+        source: try addr.parse_endpoint(source),
+        destination: try addr.parse_endpoint(destination),
+      }
+
+      :flow(header.flow(), Total {
+        packets: try parse_figure(packets),
+        bytes: try parse_figure(bytes),
+      })
+    }
+    else => none
+  }
+}
+
+pub fn is_one_word(name: Str) -> Bool {
+  not name.is_empty() and name.chars.all(c => not c.is_space() and not c.is_unsafe_to_print())
+}
+
+fn parse_word(text: Str) -> Text? {
+  if is_one_word(text) { text } else { none }
+}
+
+fn parse_span(start: Str, end: Str) -> Span? {
+  Span { start: try time.parse(start), end: try time.parse(end) }
+}
+
+// A figure is a sum of a child's lines, so it may not fit in an Int.
+fn parse_figure(digits: Str) -> i128? {
+  if not digits.bytes.all(byte => byte.is_digit()) { return none }
+  i128.parse(digits) catch _ { return none }
+}
