@@ -26,6 +26,9 @@ pub type Record = slice(TimeSlice) | gap(Gap)
 // Times are as the clock gave them, so a span may end before it starts.
 pub data Span { start: Moment, end: Moment }
 
+pub fn Span.earlier(self) -> Moment { min(@start, @end) }
+pub fn Span.later(self) -> Moment { max(@start, @end) }
+
 // Any line but the first.
 pub type Line =
   | slice(interface: Text, Span)
