@@ -15,6 +15,10 @@ import ./flow { Flow, Header, Protocol }
 import ./ledger { Total }
 import ./sampling { Rate }
 
+// Without a limit, a damaged file could fill the memory. An interface's name is an argument, which
+// Linux limits to 128 KiB, so a run's lines are all shorter.
+pub const max_line_bytes = 1 << 20
+
 // All of a history's runs have to sample the same flows.
 pub data Sampling { rate: Rate, key_word: Text }
 

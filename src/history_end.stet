@@ -1,0 +1,48 @@
+// Finds where the saved part of a history ends, by reading back from the end of the file. What
+// follows it is a slice or a line that a run is still writing, or that a kill or a power cut left.
+import io
+import ./history
+
+const block_bytes = 4096
+
+// Returns the file's size without any unfinished last slice or line.
+pub fn saved_size(file: io.File) -> Size {
+  lines_end = last_line_start(file, file.size(), [""])
+  record_start = last_line_start(file, lines_end, ["slice ", "gap ", "end\n"])
+  if line_at(file, record_start) is some(:slice(_, _)) { record_start } else { lines_end }
+}
+
+// Returns the start of the last line that has one of these openings before `end`, or else 0.
+fn last_line_start(file: io.File, end: Size, openings: [Str]) -> Size {
+  overlap = openings.map(opening => opening.size).max() else 0
+  var block_end = end
+  while block_end > 0 {
+    start = max(block_end - block_bytes, 0)
+    block = read_between(file, start, min(block_end + overlap, end))
+    for at in reverse 0..block_end - start {
+      if block[at] == '\n' and openings.any(opening => block[at + 1..].starts_with(opening)) {
+        return start + at + 1
+      }
+    }
+
+    block_end = start
+  }
+
+  0
+}
+
+// Returns none if that line is malformed.
+fn line_at(file: io.File, start: Size) -> history.Line? {
+  var reader = file.reader(start)
+  history.parse_line(try next_line(edit reader))
+}
+
+// Returns the next line without its newline, or none if there's no more or it's too long.
+pub fn next_line(edit reader: io.Reader) -> List<u8>? {
+  reader.read_until('\n', history.max_line_bytes) catch io.Error { reason: :too_large, .. } { none }
+}
+
+// Fails with `busy`, as a Reader does, if the file has become shorter.
+fn read_between(file: io.File, start: Int, end: Int) -> List<u8> {
+  file.read_exact(start, end - start) else fail file.error(:busy)
+}

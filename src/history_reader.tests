@@ -1,0 +1,67 @@
+import system { FakeDisk }
+import ./timeline { Window }
+
+with Fs, Disk, FileInfo, FileControl = FakeDisk.new()
+
+const first_line = "flowsup history 4 k\n"
+const slice_line = "slice eth0 1970-01-01T00:00:01.000Z 1970-01-01T00:00:02.000Z\n"
+const flow_line = "tcp 10.0.0.1:1 10.0.0.2:2 1 60\n"
+const gap_line = "gap eth0 1970-01-01T00:00:02.000Z 1970-01-01T00:00:01.000Z the clock jumped\n"
+
+fn slice_of(packets: Int) -> Text { "{slice_line}{flow_line.repeat(packets)}end\n" }
+
+// Returns how many packets and gaps the history has.
+fn counts(contents: [u8]) -> (i128, Int) {
+  Fs.files["history"] = contents
+  (_, summary) = summarize("history", Query { window: Window {} })
+  gaps = summary.interfaces.values().sum(interface => interface.timeline.gaps.size)
+  (summary.totals.values().sum(total => total.packets), gaps)
+}
+
+test "wherever a history is cut, just its whole slices and gaps count" {
+  records = [(slice_of(1), 1, 0), (gap_line, 0, 1), (slice_of(2), 2, 0)]
+  zeros = "\u{0}".repeat(each(0, 5000))
+  var saved: Text = first_line, expected: (i128, Int) = (0, 0)
+  for (text, packets, gaps) in records {
+    for cut in 0..text.size { expect counts("{saved}{text[..cut]}{zeros}") == expected }
+    saved.add(text)
+    expected = (expected.0 + packets, expected.1 + gaps)
+  }
+
+  expect counts(saved + zeros) == (3, 1)
+}
+
+test "an unfinished slice is found however its first line falls across blocks" {
+  unfinished = "{slice_line}{flow_line.repeat(129)}"
+  for padding in 0..50 {
+    last_line = "tcp 10.0.0.1:1 10.0.0.2:2 1 {"0".repeat(padding)}1\n"
+    expect counts("{first_line}{slice_of(1)}{unfinished}{last_line}") == (1, 0)
+  }
+}
+
+test "a malformed line is refused with its number" {
+  (rest, number): (Text, Int) = each(
+    ("nonsense\n", 5),
+    ("\n{slice_of(1)}", 5),
+    (flow_line, 5),
+    ("end\n", 5),
+    (first_line, 5),
+    ("slice eth0 now then\n", 5),
+    ("{slice_line}{flow_line}tcp\nend\n", 7),
+    ("{slice_line}{flow_line}{gap_line}", 7),
+    ("{slice_line}{flow_line}{slice_line}", 7),
+    ("{gap_line.trim_end()}{"d".repeat(1 << 20)}\n", 5),
+  )
+
+  expect counts("{first_line}{slice_of(1)}{rest}") fails BadLine { number, problem: :malformed }
+}
+
+test "a file without a whole first line isn't a history" {
+  contents: Text = each("", "flowsup history 4 k", "notes\n", slice_of(1))
+  expect counts(contents) fails BadLine { number: 1, problem: :malformed }
+}
+
+test "a read that finds the file shorter starts again, and counts nothing twice" {
+  Disk.size.answer_next(:ok(1000))
+  expect counts("{first_line}{slice_of(2)}") == (2, 0)
+}
