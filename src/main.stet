@@ -1,4 +1,5 @@
 // flowsup run INTERFACE... [OPTIONS]
+// flowsup report FILE [OPTIONS]
 // flowsup capture INTERFACE [OPTIONS]
 import cli
 import io
@@ -8,10 +9,14 @@ import tasks
 import unix
 import ./capture { CrashInterval, Simulation }
 import ./history
+import ./history_reader { BadLine }
 import ./lines { Setup }
 import ./log { Backlog, ErrorStream, QueuedLog, StandardError }
+import ./report
 import ./sampling { Rate, Sampler, SecretKey }
+import ./summary { Query }
 import ./supervisor
+import ./timeline { Window }
 import ./wire { FlowCount, PacketRate, Traffic }
 
 // The key's only way out is the setup line, and that only goes to a child's standard input.
@@ -29,6 +34,7 @@ const stop_signals: [unix.SignalKind] = [:int, :term, :hup]
 type Command =
   | run(interfaces: Interfaces, RunOptions)  // supervise one capture child for each interface
   | capture(interface: Interface, SimulationOptions)  // be one such child
+  | report(file: cli.File, ReportOptions)  // report on a window of a history
 
 // A name is one word in a report, so it can't be blank or hold a space or a control character.
 type Interface = Text where history.is_one_word(it), "has to be one word"
@@ -53,9 +59,24 @@ data SimulationOptions {
   crash_every: CrashInterval?,  // make each child crash after this long, on average
 }
 
+data ReportOptions {
+  from: Moment?,     // count the slices that start at this time or later
+  to: Moment?,       // count those that start before this time
+  interface: Text?,  // leave out the other interfaces
+  top: Top?,         // list only this many flows
+} where is_in_order(from, to), "--from has to be before --to"
+
+type Top = Int where it >= 1
+
 Command is cli.Cli
+ReportOptions is cli.Cli { interface as "--interface NAME" }
 RunOptions is cli.Cli { duration as "--for" }
 SimulationOptions is cli.Cli
+
+fn is_in_order(from: Moment?, to: Moment?) -> Bool {
+  (some(start), some(end)) = (from, to) else return true
+  start < end
+}
 
 fn SimulationOptions.simulation(self) -> Simulation {
   Simulation {
@@ -117,6 +138,27 @@ fn supervise(interfaces: List<Text>, given: RunOptions) -> u8 {
   if outcome.save_failed { 1 } else { 0 }
 }
 
+fn report_on_history(file: Path, given: ReportOptions) -> u8 {
+  query = Query { window: Window { from: given.from, to: given.to }, interface: given.interface }
+  (rate, summary) = history_reader.summarize(file, query) catch e {
+    return match e {
+      BadLine(line) =>
+        io.report(2, "flowsup: line {line.number} of the history {line.problem.message}")
+      io.Error(reason) => io.report(2, "flowsup: the history can't be read: {reason}")
+    }
+  }
+
+  if given.interface is some(name) and not summary.interfaces.has(name) {
+    return io.report(2, "flowsup: the history has no interface {name}")
+  }
+
+  io.write_stdout(report.render_history(rate, summary, given.top)) catch e {
+    return io.report(1, "flowsup: the report wasn't printed: {e}")
+  }
+
+  0
+}
+
 fn follow_command_line() -> u8 {
   command = cli.read<Command>("flowsup") catch e { return cli.report(e) }
   match command {
@@ -124,6 +166,7 @@ fn follow_command_line() -> u8 {
     :capture(interface, options) => capture.run(interface, options.simulation()) catch e {
       io.report(1, "flowsup: capture on {interface}: {e}")
     }
+    :report(file, options) => report_on_history(file.path(), options)
   }
 }
 

@@ -7,6 +7,8 @@ import ./flow { Flow }
 import ./ledger { Ledger, Total }
 import ./sampling { Rate }
 import ./shard { Shard }
+import ./summary { Summary }
+import ./timeline { ListedGap }
 
 // This has the rate and not the Sampler, so that the key can't reach a report.
 pub data Heading { stage: Stage, started: Moment, now: Moment, rate: Rate }
@@ -17,22 +19,26 @@ pub table Stage | title: Str {
 }
 
 pub fn render(heading: Heading, ledger: Ledger, shards: [Shard]) -> Text {
-  claim result.contains(flow_table(ledger))
+  claim result.contains(flow_table(ledger.totals))
   claim result.contains(interface_table(ledger, shards, heading.now))
   claim every shard in shards { result.contains(gap_section(shard, heading.now)) }
 
   sections: List<Text> = [
     "{heading.stage.title}, from {stamp(heading.started)} to {stamp(heading.now)}\n"
-      + "1 in {heading.rate} flows is sampled. Totals aren't scaled up, and gaps aren't filled.\n",
-    "Flows\n" + flow_table(ledger),
+      + rate_line(heading.rate),
+    "Flows\n" + flow_table(ledger.totals),
     "Interfaces\n" + interface_table(ledger, shards, heading.now),
   ]
 
   all_sections = sections + shards.map(shard => gap_section(shard, heading.now))
   proof joined_text_has_each_part(all_sections, "\n")
-  proof text_has_its_ending("Flows\n", flow_table(ledger))
+  proof text_has_its_ending("Flows\n", flow_table(ledger.totals))
   prove all_sections[2].contains(interface_table(ledger, shards, heading.now))
   all_sections.join("\n")
+}
+
+fn rate_line(rate: Rate) -> Text {
+  "1 in {rate} flows is sampled. Totals aren't scaled up, and gaps aren't filled.\n"
 }
 
 proof fn text_has_its_ending(start: [u8], ending: [u8]) { claim (start + ending).contains(ending) }
@@ -43,24 +49,28 @@ proof fn joined_text_has_each_part(parts: [Text], separator: Str) {
 
 type Row = List<Text>
 
-fn flow_table(ledger: Ledger) -> Text {
-  claim ledger.totals.is_empty()
-    or result == unicode.format_table(flow_rows(ledger), [:left, :left, :left, :right, :right])
+fn flow_table(totals: Map<Flow, Total>) -> Text {
+  claim totals.is_empty()
+    or result == unicode.format_table(flow_rows(totals), [:left, :left, :left, :right, :right])
 
-  if ledger.totals.is_empty() { return "none\n" }
-  unicode.format_table(flow_rows(ledger), [:left, :left, :left, :right, :right])
+  if totals.is_empty() { return "none\n" }
+  unicode.format_table(flow_rows(totals), [:left, :left, :left, :right, :right])
 }
 
 // The flows with the most bytes come first, and ties are in the order that they were first seen.
-fn flow_rows(ledger: Ledger) -> List<Row> {
+fn by_bytes(totals: Map<Flow, Total>) -> List<MapEntry<Flow, Total>> {
+  totals.entry_list().sorted_by(entry => -entry.value.bytes)
+}
+
+fn flow_rows(totals: Map<Flow, Total>) -> List<Row> {
   // Below the headings, there's one row for each flow, with its exact total, and no other.
-  claim result.size == 1 + ledger.totals.size
-  claim every flow, total in ledger.totals {
+  claim result.size == 1 + totals.size
+  claim every flow, total in totals {
     any row in result[1..] { shows_total(row, flow, total) }
   }
 
   var rows: List<Row> = [["protocol", "endpoint", "endpoint", "packets", "bytes"]]
-  entries = ledger.totals.entry_list().sorted_by(entry => -entry.value.bytes)
+  entries = by_bytes(totals)
   for done, entry in entries {
     invariant rows.size == 1 + done
     invariant every at in 0..done {
@@ -130,8 +140,7 @@ fn gap_section(shard: Shard, now: Moment) -> Text {
     or result.ends_with(unicode.format_table(gap_rows(shard, now), []))
 
   title = "Gaps on {shard.interface}\n"
-  rows = gap_rows(shard, now)
-  title + if rows.size == 1 { "none\n" } else { unicode.format_table(rows, []) }
+  title + table_or_none(gap_rows(shard, now), [])
 }
 
 fn gap_rows(shard: Shard, now: Moment) -> List<Row> {
@@ -160,6 +169,61 @@ spec fn shows_span(row: Row, interface: Str, start: Moment, end: Moment) -> Bool
 
 fn describe(gap: Gap, is_open: Bool) -> Text {
   if is_open { "{gap.cause.describe()} (still down)" } else { gap.cause.describe() }
+}
+
+// The report on a window of a history. `top` limits how many flows are listed.
+pub fn render_history(rate: Rate, summary: Summary, top: Int?) -> Text {
+  flows = if top is some(count) {
+    flow_table(
+      Map.of(by_bytes(summary.totals).first_items(count), entry => (entry.key, entry.value))
+    )
+  } else {
+    flow_table(summary.totals)
+  }
+
+  sections: List<Text> = [
+    "History report\n" + rate_line(rate),
+    "Flows\n" + flows,
+    "Interfaces\n"
+      + table_or_none(summary_rows(summary), [:left, :left, :left, :right, :right, :right]),
+  ]
+
+  gap_sections = summary.interfaces.map((name, interface) => {
+    "Gaps on {name}\n" + table_or_none(listed_gap_rows(name, interface.timeline.gaps), [])
+  })
+
+  (sections + gap_sections).join("\n")
+}
+
+fn summary_rows(summary: Summary) -> List<Row> {
+  var rows: List<Row> = [["interface", "from", "until", "packets", "bytes", "gaps"]]
+  for name, interface in summary.interfaces {
+    extent = interface.timeline.extent
+    rows.push([
+      name,
+      extent.map(span => stamp(span.start)) else "-",
+      extent.map(span => stamp(span.end)) else "-",
+      "{interface.total.packets}",
+      "{interface.total.bytes}",
+      "{interface.timeline.gaps.size}",
+    ])
+  }
+
+  rows
+}
+
+fn listed_gap_rows(interface: Str, gaps: [ListedGap]) -> List<Row> {
+  var rows: List<Row> = [["interface", "start", "end", "cause"]]
+  for gap in gaps {
+    rows.push([interface, stamp(gap.span.start), stamp(gap.span.end), gap.cause])
+  }
+
+  rows
+}
+
+// The first row has the headings.
+fn table_or_none(rows: [Row], alignments: [unicode.Align]) -> Text {
+  if rows.size == 1 { "none\n" } else { unicode.format_table(rows, alignments) }
 }
 
 // Every time has three decimal places, so that they line up and sort.
