@@ -4,9 +4,11 @@ import backoff
 import system
 import time
 import ./coverage { Cause, Coverage, Gap }
+import ./history { Record, Span }
 import ./ledger { Ledger }
 import ./lines { Count, Message }
 import ./reading { Reading }
+import ./recorder { Recorder }
 
 const first_restart_delay = 100ms
 const longest_restart_delay = 5s
@@ -32,6 +34,7 @@ pub type Shard {
   failures: Count = 0,  // How many children have ended since a batch was last completed.
   pub readonly unfinished: List<u8> = [],  // What the child has written since its last newline.
   pub readonly is_mid_batch: Bool = false,  // Whether a flow line is waiting for its `until`.
+  recorder: Recorder?,  // There's none if the run keeps no history.
 }
   // An interface is never taken to be capturing while it waits for another child.
   claim if @child is :due(_) { @coverage.state is not :capturing }
@@ -72,8 +75,18 @@ pub spec fn Shard.reading(self, ledger: Ledger) -> Reading {
   }
 }
 
-pub fn Shard.new(interface: Text, started: Moment, now: MonotonicTime) -> Shard {
-  Shard { interface, child: :due(now), coverage: Coverage.new(started) }
+pub fn Shard.new(
+  interface: Text,
+  started: Moment,
+  now: MonotonicTime,
+  keeps_history: Bool = false,
+) -> Shard {
+  Shard {
+    interface,
+    child: :due(now),
+    coverage: Coverage.new(started),
+    recorder: if keeps_history { Recorder.new() } else { none },
+  }
 }
 
 pub fn Shard.child_started(edit self, now: MonotonicTime) {
@@ -153,6 +166,10 @@ fn Shard.handle(edit self, edit ledger: Ledger, message: Message) {
         @record_gap(:clock_jumped)
         @resume(until)
       } else {
+        if edit @recorder is some(recorder) {
+          recorder.confirm(Span { start: @coverage.until, end: until })
+        }
+
         @coverage.confirm(until)
       }
 
@@ -161,7 +178,7 @@ fn Shard.handle(edit self, edit ledger: Ledger, message: Message) {
     }
     :flow(line) if is_capturing => {
       match ledger.add(@interface, line) {
-        :counted => {}
+        :counted => if edit @recorder is some(recorder) { recorder.count(line) }
         :repeated => @repeated_lines += 1
         :skips_ahead => return @abandon(:missing_lines)
       }
@@ -232,16 +249,31 @@ pub fn Shard.child_ended(edit self, cause: Cause, was_asked_to_stop: Bool, now: 
   @child = :due(now + backoff.delay_after(@failures, first_restart_delay, longest_restart_delay))
 }
 
+// Returns the slices and gaps that are new since the last call. If the run has ended, that includes
+// a gap that's still open.
+pub fn Shard.take_records(edit self, run_end: Moment?) -> List<Record> {
+  edit recorder = @recorder else return []
+  if run_end is some(end) and @coverage.state is :down(cause) {
+    recorder.add_gap(Gap { start: @coverage.until, end, cause })
+  }
+
+  recorder.take_records()
+}
+
 fn Shard.record_gap(edit self, cause: Cause) {
   @coverage.interrupt(cause)
+  if edit @recorder is some(recorder) { recorder.interrupt(@coverage.until) }
   log_gap(@interface, @coverage.until, ": {cause.describe()}")
 }
 
 fn Shard.resume(edit self, since: Moment) {
   require @child is :running(_, _) and @coverage.state is not :capturing
 
-  if @coverage.state is :down(_) {
+  if @coverage.state is :down(cause) {
     log_gap(@interface, @coverage.until, " ended at {time.format_ms(since)}")
+    if edit @recorder is some(recorder) {
+      recorder.add_gap(Gap { start: @coverage.until, end: since, cause })
+    }
   }
 
   @coverage.resume(since)

@@ -9,7 +9,7 @@ type Rig { shard: Shard, ledger: Ledger, now: MonotonicTime }
 
 fn Rig.new() -> Rig {
   now = Clock.monotonic()
-  var shard = Shard.new("eth0", at(0), now)
+  var shard = Shard.new("eth0", at(0), now, keeps_history: true)
   shard.child_started(now)
   Rig { shard, ledger: Ledger.new(), now }
 }
@@ -168,4 +168,86 @@ test "wherever a child's output ends, a clean stop has a gap just if something w
     } else {
       [(confirmed, at(999), "left its last batch unfinished")]
     }
+}
+
+// Returns each new record's times, and its bytes or its cause.
+fn Rig.save(edit self, run_end: Moment? = none) -> List<Text> {
+  @shard.take_records(run_end).map(record => match record {
+    :slice(slice) =>
+      "{slice.start.ms()}-{slice.end.ms()} {slice.totals.map((_, total) => total.bytes)}"
+    :gap(gap) => "{gap.start.ms()}-{gap.end.ms()} {gap.cause.describe()}"
+  })
+}
+
+test "a save has the confirmed batches as one slice, and quiet time as an empty one" {
+  var rig = Rig()
+  rig.write("ready 1\n{flow(1, 100)}")
+  expect rig.save() == []
+  rig.write("until 200\nflow 2 tcp 10.0.0.2:2 10.0.0.1:1 1 20\nuntil 400\n{flow(3, 3)}")
+  expect rig.save() == ["1-400 [120]"] and rig.save() == []
+  rig.write("until 600\n")
+  expect rig.save() == ["400-600 [3]"]
+  rig.write("until 800\n")
+  expect rig.save(at(999)) == ["600-800 []"]
+}
+
+test "a gap's lines are saved in a slice with no length, and the gap once it or the run has ended" {
+  var rig = Rig()
+  rig.write("ready 1\n{flow(1, 100)}until 200\n{flow(2, 20)}")
+  _ = rig.restart()
+  expect rig.save() == ["1-200 [100]", "200-200 [20]"]
+  rig.write("ready 600\n{flow(2, 20)}{flow(3, 3)}until 50 jumped\nuntil 250\nnonsense\n")
+  expect rig.save(at(999)) == [
+    "200-600 killed by signal 9",
+    "600-600 [3]",
+    "600-50 the clock jumped",
+    "50-250 []",
+    "250-999 wrote a bad line",
+  ]
+}
+
+type Step = ready(u8) | flow(is_repeat: Bool, bytes: u8) | until(u8) | jumped(u8) | crash | save
+
+test "whatever a child does and whenever the saves come, the records match the run's own report" (
+  steps: List<Step>,
+  code: u8,
+) {
+  var rig = Rig(), records = List<Record>()
+  rig.write(each("", "ready 7\n"))
+  for step in steps {
+    match step {
+      :ready(ms) => rig.write("ready {ms}\n")
+      :flow(is_repeat, bytes) => {
+        rig.write(flow(if is_repeat { 1 } else { rig.ledger.next_number("eth0") }, bytes))
+      }
+      :until(ms) => rig.write("until {ms}\n")
+      :jumped(ms) => rig.write("until {ms} jumped\n")
+      :crash => _ = rig.restart()
+      :save => records += rig.shard.take_records(none)
+    }
+  }
+
+  rig.shard.child_ended(:exited(code % 2), true, rig.now)
+  records += rig.shard.take_records(at(999))
+
+  // Each record starts where the one before ended, so they leave no time out.
+  var time = rig.shard.coverage.from, bytes: i128 = 0, gaps = List<Gap>()
+  for record in records {
+    match record {
+      :slice(slice) => {
+        expect slice.start == time
+        time = slice.end
+        bytes += slice.totals.values().sum(total => total.bytes)
+      }
+      :gap(gap) => {
+        expect gap.start == time
+        time = gap.end
+        gaps.push(gap)
+      }
+    }
+  }
+
+  expect time
+    == if rig.shard.coverage.state is :down(_) { at(999) } else { rig.shard.coverage.until }
+  expect bytes == rig.bytes() and gaps == rig.gaps()
 }
