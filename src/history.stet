@@ -19,6 +19,10 @@ import ./sampling { Rate }
 // Linux limits to 128 KiB, so a run's lines are all shorter.
 pub const max_line_bytes = 1 << 20
 
+// This is what a run writes for the largest rate.
+pub const max_first_line_bytes =
+  Sampling { rate: Int.max_value(), key_word: "9f3c0a71" }.line().size
+
 // All of a history's runs have to sample the same flows.
 pub data Sampling { rate: Rate, key_word: Text }
 
@@ -61,6 +65,11 @@ fn span_text(start: Moment, end: Moment) -> Text { "{time.format_ms(start)} {tim
 pub fn parse_first_line(line: [u8]) -> Sampling? {
   ["flowsup", "history", rate, key_word] = (try line.utf8()).split(' ').list() else return none
   Sampling { rate: try Rate.of(try rate.parse_digits(10)), key_word: try parse_word(key_word) }
+}
+
+pub fn begins_first_line(text: [u8]) -> Bool {
+  "flowsup history ".bytes.starts_with(text)
+    or ["word", " word"].any(rest => parse_first_line(concat([text, rest])) is not none)
 }
 
 pub fn parse_line(line: [u8]) -> Line? {

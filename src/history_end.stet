@@ -9,7 +9,23 @@ const block_bytes = 4096
 pub fn saved_size(file: io.File) -> Size {
   lines_end = last_line_start(file, file.size(), [""])
   record_start = last_line_start(file, lines_end, ["slice ", "gap ", "end\n"])
-  if line_at(file, record_start) is some(:slice(_, _)) { record_start } else { lines_end }
+  if parsed_line_at(file, record_start) is some(:slice(_, _)) { record_start } else { lines_end }
+}
+
+// Returns true if a slice or a gap can follow the line that ends at `end`.
+pub fn is_between_records(file: io.File, end: Size) -> Bool {
+  start = last_line_start(file, end - 1, [""])
+  start == 0 or parsed_line_at(file, start) is some(:end | :gap(_, _, _))
+}
+
+// Returns true if a run that was cut short as it started a history could have left this file.
+pub fn has_only_unfinished_first_line(file: io.File) -> Bool {
+  if file.size() > history.max_first_line_bytes { return false }
+
+  // A power cut may leave zeros in place of what was written.
+  contents = file.read_all()
+  written = contents[..contents.find_or_end(0)]
+  contents[written.size..].all(byte => byte == 0) and history.begins_first_line(written)
 }
 
 // Returns the start of the last line that has one of these openings before `end`, or else 0.
@@ -31,10 +47,13 @@ fn last_line_start(file: io.File, end: Size, openings: [Str]) -> Size {
   0
 }
 
-// Returns none if that line is malformed.
-fn line_at(file: io.File, start: Size) -> history.Line? {
+fn parsed_line_at(file: io.File, start: Size) -> history.Line? {
+  history.parse_line(try line_at(file, start))
+}
+
+pub fn line_at(file: io.File, start: Size) -> List<u8>? {
   var reader = file.reader(start)
-  history.parse_line(try next_line(edit reader))
+  next_line(edit reader)
 }
 
 // Returns the next line without its newline, or none if there's no more or it's too long.

@@ -40,3 +40,18 @@ test "a key is exactly 32 hex digits" {
     expect key_from_hex(digits) is none
   }
 }
+
+test "a key's word never changes, or old histories would be refused" {
+  expect test_key.word() == "cac2c7bc"
+}
+
+test "every bit of the key affects its word" {
+  var words = Set.of([key_of([0; 16]).word()])
+  for bit in 0..128 {
+    var bytes: [u8; 16] = [0; 16]
+    bytes[bit / 8] = u8(1 << (bit % 8))
+    words.add(key_of(bytes).word())
+  }
+
+  expect words.size == 129 and words.all(word => word.size == 8)
+}
