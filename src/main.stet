@@ -10,6 +10,7 @@ import unix
 import ./capture { CrashInterval, Simulation }
 import ./history
 import ./history_reader { BadLine }
+import ./history_writer { Refusal }
 import ./lines { Setup }
 import ./log { Backlog, ErrorStream, QueuedLog, StandardError }
 import ./report
@@ -49,7 +50,8 @@ data RunOptions {
   rate: Rate = 4,             // sample one flow in N
   duration: Interval?,        // stop after this long, and not only at Ctrl-C or SIGTERM
   report: cli.File?,          // keep the report in this file while running
-  save_every: Interval = 5s,  // how often to replace that file
+  history: cli.File?,         // add to this history, which needs FLOWSUP_KEY
+  save_every: Interval = 5s,  // how often to save those files
   simulated: SimulationOptions,
 }
 
@@ -85,17 +87,25 @@ fn SimulationOptions.simulation(self) -> Simulation {
   }
 }
 
-// Returns the operator's key, or a new one if they gave none. Returns none if theirs is malformed.
-fn sampling_key() -> SecretKey? uses settings, Random {
+// Returns the operator's key, or a new one if they gave none and `may_draw` is true. Returns none
+// if theirs is malformed.
+fn sampling_key(may_draw: Bool) -> SecretKey? uses settings, Random {
   // Unless the operator gave one, the key is 16 random bytes that this call drew.
   claim settings.secret returned some(_)
-    or (result is some(key) and last Random.bytes returned drawn and key.is_made_of(drawn))
+    or if may_draw {
+      result is some(key) and last Random.bytes returned drawn and key.is_made_of(drawn)
+    } else {
+      result is none
+    }
 
   // If they did, it's just what they gave.
   claim settings.secret returned none or settings.Secret.expose called
   claim after settings.Secret.expose(_) returned digits { result == sampling.key_from_hex(digits) }
 
-  secret = settings.secret("FLOWSUP_KEY") else return sampling.key_from_bytes(Random.bytes(16))
+  secret = settings.secret("FLOWSUP_KEY") else {
+    return if may_draw { sampling.key_from_bytes(Random.bytes(16)) } else { none }
+  }
+
   sampling.key_from_hex(secret.expose())
 }
 
@@ -111,13 +121,16 @@ fn supervise(interfaces: List<Text>, given: RunOptions) -> u8 {
     last supervisor.run returned outcome and text == outcome.report
   }
 
-  key = sampling_key() else return io.report(2, "flowsup: FLOWSUP_KEY has to be 32 hex digits")
+  // No later run could add to a history whose key was drawn.
+  key = sampling_key(may_draw: given.history is none)
+    else return io.report(2, "flowsup: FLOWSUP_KEY has to be 32 hex digits")
   options = supervisor.Options {
     interfaces,
     sampler: Sampler { key, rate: given.rate },
     simulation: given.simulated.simulation(),
     duration: given.duration else forever,
     report_file: given.report?.path(),
+    history_file: given.history?.path(),
     save_interval: given.save_every,
   }
 
@@ -128,7 +141,10 @@ fn supervise(interfaces: List<Text>, given: RunOptions) -> u8 {
     log.flush()
     finished
   }) catch e {
-    return io.report(2, "flowsup: the report can't be saved: {e}")
+    return match e {
+      Refusal(refusal) => io.report(2, "flowsup: the history can't be kept: {refusal}")
+      io.Error(reason) => io.report(2, "flowsup: the report can't be saved: {reason}")
+    }
   }
 
   io.write_stdout(outcome.report) catch e {

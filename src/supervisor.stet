@@ -6,6 +6,8 @@ import sockets { SignalQueue }
 import tasks
 import ./capture { Simulation }
 import ./coverage { Cause }
+import ./history { Sampling }
+import ./history_writer { HistoryWriter }
 import ./ledger { Ledger }
 import ./lines { Setup }
 import ./report { Heading, Stage }
@@ -21,6 +23,7 @@ pub data Options {
   simulation: Simulation,
   duration: Duration,
   report_file: Path?,
+  history_file: Path? = none,
   save_interval: Duration,
 }
 
@@ -33,6 +36,7 @@ type Supervisor {
   shards: List<Shard>,
   processes: Children<Int>,  // A child's key is the index of its shard.
   ledger: Ledger,
+  history: HistoryWriter?,
   next_save: MonotonicTime,
   is_stopping: Bool = false,
 }
@@ -48,7 +52,7 @@ spec fn keeps_gaps(earlier: [Shard], later: [Shard]) -> Bool {
 }
 
 // Captures until the duration is over or a signal arrives, and returns the final report. Fails,
-// before it starts any child, if the report file can't be written.
+// before it starts any child, if the report file can't be written or the history is refused.
 pub fn run(options: Options, signals: SignalQueue) -> Outcome {
   // Every child is sent the same key and rate, however often it's restarted.
   claim before send_setup(_, _, setup) { setup.sampler == options.sampler }
@@ -61,19 +65,22 @@ pub fn run(options: Options, signals: SignalQueue) -> Outcome {
   claim Ledger.new.calls.size <= 1
 
   // Each report has the interfaces that were asked for, and is saved whole.
-  claim before Supervisor.report(supervisor, _) {
+  claim before Supervisor.report(supervisor, _, _) {
     supervisor.shards.map(shard => shard.interface) == options.interfaces
   }
 
   claim before io.save(_, saved, _) { last Supervisor.report returned text and saved == text }
 
+  // A gap that's still open ends at the present time.
+  claim before Supervisor.report(now: time) { last Clock.now returned time }
+
   // The final report is made once every child has ended.
-  claim before Supervisor.report(_, stage) {
+  claim before Supervisor.report(_, stage, _) {
     stage is :interim or Supervisor.stop_children returned _
   }
 
   claim if succeeds {
-    last Supervisor.report(_, stage) returned text and stage is :final and text == result.report
+    last Supervisor.report(_, stage, _) returned text and stage is :final and text == result.report
   }
 
   // Time only counts as captured, and a gap only ends, on a child's word.
@@ -89,26 +96,50 @@ pub fn run(options: Options, signals: SignalQueue) -> Outcome {
   claim before Shard.child_ended(now: time) { last Clock.monotonic returned time }
   claim never uses Shard.check_silence except [Supervisor.kill_faulty_children]
 
+  writer = open_history(options)
+  keeps_history = writer is not none
   started = Clock.now()
   now = Clock.monotonic()
   var supervisor = Supervisor {
     options,
     started,
-    shards: options.interfaces.map(interface => Shard.new(interface, started, now)),
+    shards: options.interfaces.map(interface => Shard.new(interface, started, now, keeps_history)),
     processes: Children<Int>.new(lines.max_line_bytes),
     ledger: Ledger.new(),
-    next_save: if options.report_file is none {
+    history: writer,
+    next_save: if options.report_file is none and not keeps_history {
       MonotonicTime.distant_future()
     } else {
       now + options.save_interval
     },
   }
 
-  if options.report_file is some(file) { io.save(file, supervisor.report(:interim)) }
+  supervisor.make_first_save()
   supervisor.supervise(now + options.duration, signals)
   supervisor.stop_children()
-  final_report = supervisor.report(:final)
-  Outcome { save_failed: not supervisor.try_to_save(final_report), report: final_report }
+  ended = Clock.now()
+  has_saved_history = supervisor.try_to_save_history(run_end: ended)
+  final_report = supervisor.report(:final, ended)
+  has_saved_report = supervisor.try_to_save(final_report)
+  Outcome { save_failed: not (has_saved_history and has_saved_report), report: final_report }
+}
+
+fn open_history(options: Options) -> HistoryWriter? {
+  sampling = Sampling { rate: options.sampler.rate, key_word: options.sampler.key.word() }
+  HistoryWriter.open(try options.history_file, sampling, options.report_file)
+}
+
+// Saving the report can't be undone, so it's the last step that may refuse the run. Only after it
+// does the history lose its unfinished end.
+fn Supervisor.make_first_save(edit self) {
+  if @options.report_file is some(file) {
+    io.save(file, @report(:interim, Clock.now())) catch e {
+      if edit @history is some(writer) { writer.give_up() }
+      fail e
+    }
+  }
+
+  _ = @try_to_save_history(run_end: none)
 }
 
 fn Supervisor.supervise(edit self, end: MonotonicTime, signals: SignalQueue) {
@@ -306,7 +337,8 @@ fn Supervisor.stop_children(edit self) {
 
 fn Supervisor.save_if_due(edit self) {
   if Clock.monotonic() < @next_save { return }
-  _ = @try_to_save(@report(:interim))
+  _ = @try_to_save_history(run_end: none)
+  if @options.report_file is not none { _ = @try_to_save(@report(:interim, Clock.now())) }
 
   // The interval starts now, so that a slow save leaves time to read from the children.
   @next_save = Clock.monotonic() + @options.save_interval
@@ -323,15 +355,33 @@ fn Supervisor.try_to_save(self, text: Str) -> Bool {
   true
 }
 
-fn Supervisor.report(self, stage: Stage) -> Text {
-  // It shows every interface, and a gap that's still open ends at the present time.
-  claim last Clock.now returned now
-    and result == report.render(
-      Heading { stage, started: @started, now, rate: @options.sampler.rate },
-      @ledger,
-      @shards,
-    )
+// Logs a failure and returns false. What wasn't saved is kept for the next time.
+fn Supervisor.try_to_save_history(edit self, run_end: Moment?) -> Bool {
+  edit writer = @history else return true
+  {
+    // While saves fail, the shards keep adding to their slices, which takes less memory.
+    writer.flush()
+    for edit shard in @shards {
+      for record in shard.take_records(run_end) { writer.add(record.text(shard.interface)) }
+    }
 
-  heading = Heading { stage, started: @started, now: Clock.now(), rate: @options.sampler.rate }
+    writer.flush()
+  } catch e {
+    Log.line("flowsup: the history wasn't saved: {e}")
+    return false
+  }
+
+  true
+}
+
+fn Supervisor.report(self, stage: Stage, now: Moment) -> Text {
+  // It shows every interface.
+  claim result == report.render(
+    Heading { stage, started: @started, now, rate: @options.sampler.rate },
+    @ledger,
+    @shards,
+  )
+
+  heading = Heading { stage, started: @started, now, rate: @options.sampler.rate }
   report.render(heading, @ledger, @shards)
 }

@@ -5,7 +5,7 @@ import sim
 import time
 import server/scenarios {
   becomes_true, main_host, move_clock, power_loss, read_file, run_command, set_disk_fault,
-  start_command, wait,
+  start_command, wait, write_file,
 }
 import ./main
 import ./samples { rows_of, test_key, test_key_hex }
@@ -432,5 +432,134 @@ test "a child that has hung is replaced, even if every save is slow" {
     set_disk_fault(:slow(each(300ms, 6s)))
     expect becomes_true(3m, () => Exec.calls.size > 1)
     expect process.stderr().contains("went silent")
+  })
+}
+
+fn saved_history() -> Text { read_file("history") else panic("there's no history") }
+
+fn history_report(options: Str = "") -> Text {
+  result = run_command("report history {options}")
+  expect result.exit_code == 0
+  result.stdout
+}
+
+fn sum_of(reports: [Text]) -> Totals {
+  var totals = Totals()
+  for row in reports.flat_map(report => rows_of(report, "Flows")) {
+    add(edit totals, row[0], [row[1], row[2]], number(row[3]), number(row[4]))
+  }
+
+  totals
+}
+
+fn gaps_on(report: Str, interface: Str) -> List<Text> {
+  rows_of(report, "Gaps on {interface}").map(row => row.join(" ").trim_suffix(" (still down)"))
+}
+
+test "a history has its runs' totals and gaps and the time between, and its windows add up" {
+  on_machine(() => {
+    options = "--for 2s --crash-every 500ms --history history --save-every 300ms"
+    first = run_report(options)
+    after_first = saved_history()
+    wait(1m)
+    second = run_report("{options} --report report")
+    expect saved_history().starts_with(after_first) and not saved_history().contains(test_key_hex)
+
+    whole = history_report()
+    expect reported_totals(whole) == sum_of([first, second])
+    expect reported_totals(whole) == totals_of_written_lines()
+    for interface in interfaces {
+      gaps = gaps_on(whole, interface)
+      earlier = gaps_on(first, interface)
+      expect gaps == earlier + [gaps[earlier.size]] + gaps_on(second, interface)
+      expect gaps[earlier.size].ends_with("not recorded")
+    }
+
+    // Some of these cuts are at a slice with no length.
+    cuts = rows_of(whole, "Gaps on eth0").map(gap => gap[1]).first_items(2)
+    parts = ["--to {cuts[0]}", "--from {cuts[0]} --to {cuts[1]}", "--from {cuts[1]}"]
+    expect sum_of(parts.map(part => history_report(part))) == reported_totals(whole)
+  })
+}
+
+test "a history can be read during the run, and is exact for the time that it names" {
+  on_machine(() => {
+    process = start_command(arguments("--history history --save-every 500ms"))
+    var packets = 0
+    for _ in 0..3 {
+      wait(600ms)
+      report = history_report()
+      totals = reported_totals(report)
+      expect gap_count(report) == 0 and totals == totals_outside_gaps(report)
+      expect totals.values().sum(total => total.0) > packets
+      packets = totals.values().sum(total => total.0)
+    }
+
+    process.signal(:term)
+    expect process.wait_for_exit(1s) == 0
+    expect reported_totals(history_report()) == reported_totals(process.stdout())
+  })
+}
+
+test "a history makes up for failed saves, and the exit code says if the last one failed" {
+  on_machine(() => {
+    process = start_command(arguments("--for 3s --history history --save-every 500ms"))
+    wait(700ms)
+    set_disk_fault(each(:full, :error))
+    expect becomes_true(1s, () => process.stderr().contains("the history wasn't saved"))
+    wait(1s)
+    recovers = each(true, false)
+    if recovers { set_disk_fault(:ok) }
+
+    expect process.wait_for_exit(5s) == if recovers { 0 } else { 1 }
+    set_disk_fault(:ok)
+    report = history_report()
+    expect gap_count(report) == 0 and reported_totals(report) == totals_outside_gaps(report)
+    expect (reported_totals(report) == reported_totals(process.stdout())) == recovers
+  })
+}
+
+test "a refused run starts no child, and leaves both files as they were" {
+  on_machine(() => {
+    history = "flowsup history 2 {test_key.word()}\nslice eth0 2027"
+    write_file("history", history)
+    write_file("report", "old report\n")
+    write_file("logs/old", "")
+    key = "FLOWSUP_KEY={test_key_hex}"
+    for (variable, options, reason) in [
+      ("", "--history history --report report", "FLOWSUP_KEY"),
+      ("FLOWSUP_KEY=", "--history new --report report", "FLOWSUP_KEY"),
+      ("FLOWSUP_KEY={"7".repeat(32)}", "--rate 2 --history history --report report", "another key"),
+      (key, "--rate 3 --history history --report report", "another rate"),
+      (key, "--history report --report new", "isn't a history"),
+      (key, "--history missing/history --report report", "no such file"),
+      (key, "--history logs --report report", "folder"),
+      (key, "--rate 2 --history history --report ./history", "also the report file"),
+      (key, "--history new --report ./new", "also the report file"),
+      (key, "--rate 2 --history history --report missing/report", "the report can't be saved"),
+      (key, "--history new --report missing/report", "the report can't be saved"),
+    ] {
+      result = run_command("{variable} run eth0 --for 1s {options}")
+      expect result.exit_code == 2 and result.stdout == "" and result.stderr.contains(reason)
+      expect saved_history() == history and saved_report() == "old report\n"
+      expect read_file("new") is none and Exec.calls.is_empty()
+    }
+  })
+}
+
+test "of runs that start together, just one gets the history" {
+  on_machine(() => {
+    runs = simulate(only: [], () => {
+      started = List.filled_by(3, _ => start_command(arguments("--history history")))
+      expect becomes_true(5s, () => started.count(run => run.exit_code() == 2) == 2)
+      started
+    })
+
+    [winner] = runs.filter(run => run.exit_code() is none) else panic("there isn't one winner")
+    expect runs.count(run => run.stderr().contains("in use by another run")) == 2
+    wait(500ms)
+    winner.signal(:term)
+    expect winner.wait_for_exit(5s) == 0
+    expect reported_totals(history_report()) == reported_totals(winner.stdout())
   })
 }
