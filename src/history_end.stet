@@ -3,13 +3,33 @@
 import io
 import ./history
 
+// A run syncs at least this often, so a power cut can only damage this much at the end of the file.
+pub const max_unsynced_bytes = 1 << 20
+
+const sector_bytes = 512
 const block_bytes = 4096
 
 // Returns the file's size without any unfinished last slice or line.
 pub fn saved_size(file: io.File) -> Size {
-  lines_end = last_line_start(file, file.size(), [""])
+  lines_end = last_line_start(file, intact_size(file), [""])
   record_start = last_line_start(file, lines_end, ["slice ", "gap ", "end\n"])
   if parsed_line_at(file, record_start) is some(:slice(_, _)) { record_start } else { lines_end }
+}
+
+// A power cut may lose one sector of a save and keep later ones. The lost one ends with zeros,
+// which no line has. Returns a place in the first such sector, or else the file's size.
+fn intact_size(file: io.File) -> Size {
+  size = file.size()
+  start = max(size - max_unsynced_bytes - 1, 0)
+  tail = read_between(file, start, size)
+
+  // Zeros that began any earlier are other damage, and what follows them was saved.
+  if tail.size > max_unsynced_bytes and tail[0] == 0 { return size }
+  for at in (start + 1).round_up(sector_bytes) - 1..size by sector_bytes {
+    if tail[at - start] == 0 { return at }
+  }
+
+  size
 }
 
 // Returns true if a slice or a gap can follow the line that ends at `end`.

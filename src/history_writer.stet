@@ -36,9 +36,9 @@ pub type HistoryWriter {
   origin: Origin,  // How this run found the file.
   file: io.File,   // Its lock keeps other runs out until this one ends.
   saved_size: Size = 0,
-  max_size: Size,          // The file can only be larger if another program has added to it.
+  max_size: Size,  // The file can only be larger if another program has added to it.
   needs_cut: Bool = true,  // Whether an earlier run or a failed sync may have left an end.
-  unsaved: List<u8> = [],
+  unsaved: Deque<List<u8>> = Deque(),  // Each piece is written and synced before the next.
 }
 
 // Starts a history in a missing or empty file. Nothing else changes until the first `flush`.
@@ -100,25 +100,31 @@ pub fn HistoryWriter.give_up(edit self) {
   }
 }
 
-pub fn HistoryWriter.add(edit self, text: Str) { @unsaved.extend(text) }
+pub fn HistoryWriter.add(edit self, text: Str) {
+  for piece in text.bytes.chunks(history_end.max_unsynced_bytes) { @unsaved.push_back(piece) }
+}
 
 // Saves all that has been added. If that fails, the next call goes on from what was saved.
 pub fn HistoryWriter.flush(edit self) {
   @check_untouched()
   if @needs_cut { @cut_to(@saved_size) }
-  if @unsaved.is_empty() { return }
+  while @unsaved.first() is some(piece) {
+    @save_piece(piece)
+    _ = @unsaved.pop_front()
+  }
+}
 
+fn HistoryWriter.save_piece(edit self, piece: [u8]) {
   // What a failed write leaves may stay, since the next try puts the same bytes in the same place.
-  @max_size = @saved_size + @unsaved.size
-  @file.write_at(@saved_size, @unsaved)
+  @max_size = @saved_size + piece.size
+  @file.write_at(@saved_size, piece)
   @file.sync() catch e {
     // Those bytes would still read back, and the next run would take them for saved.
     @cut_to(@saved_size) catch _ {}  // The next flush tries again.
     fail e
   }
 
-  @saved_size += @unsaved.size
-  @unsaved = []
+  @saved_size += piece.size
 }
 
 // Otherwise a save could go to a file that has been removed, or write over another program's lines.

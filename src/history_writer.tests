@@ -1,4 +1,7 @@
 import system { FakeDisk, FakeLog }
+import ./history_reader
+import ./summary { Query }
+import ./timeline { Window }
 
 with Fs, Disk, FileInfo, FileControl = FakeDisk.new(), Log = FakeLog.new()
 
@@ -133,4 +136,50 @@ test "a file that another program has cut or added to is left alone" {
   before = contents()
   expect writer.save(gap_line) fails io.Error { reason: :changed, .. }
   expect contents() == before
+}
+
+fn packets_reported() -> i128 {
+  (_, summary) = history_reader.summarize("history", Query { window: Window {} })
+  summary.totals.values().sum(total => total.packets)
+}
+
+test "a power cut that tears a save anywhere leaves whole slices, and the next run adds to them" {
+  Fs.files["history"] = "{first_line}{slice_of(20)}{slice_line}{flow_line.repeat(50)}".bytes
+  {
+    var writer = open()
+    Disk.power_loss_after = each(0..6)
+    writer.save(slice_of(20).repeat(5))
+  } catch _ {}
+
+  Disk.restart(each(0..40))
+  packets = packets_reported()
+  var writer = open()
+  writer.save(gap_line)
+  expect packets >= 20
+  expect contents() == "{first_line}{slice_of(20).repeat(Int(packets) / 20)}{gap_line}"
+}
+
+test "a save of several MiB is never far ahead of its last sync, and goes on after a failure" {
+  set_time_limit(120s)
+  slice = slice_of(1000)
+  var writer = open()
+  Fs.failing_changes = [each(0..6)]
+  expect writer.save(slice.repeat(80)) fails io.Error { .. }
+  writer.flush()
+  expect contents() == "{first_line}{slice.repeat(80)}"
+  expect Disk.write_at.calls.all(call => call.args.data.size <= 1 << 20)
+  expect Disk.sync_yielding.calls.size >= Disk.write_at.calls.count(call => call.result == :done)
+}
+
+test "zeros that no power cut could have left are a malformed line, and nothing is dropped" {
+  set_time_limit(120s)
+  (slices, start, end) = each((2, 520, 530), (40, 512, 1024), (40, 512, 1 << 19))
+  var damaged = "{first_line}{slice_of(1000).repeat(slices)}".into_bytes()
+  for at in start..end { damaged[at] = 0 }
+  Fs.files["history"] = damaged
+
+  expect packets_reported() fails history_reader.BadLine { number: 16, .. }
+  var writer = open()
+  writer.save(gap_line)
+  expect Fs.files["history"] == concat([damaged, gap_line])
 }

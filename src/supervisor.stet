@@ -361,10 +361,12 @@ fn Supervisor.try_to_save_history(edit self, run_end: Moment?) -> Bool {
   {
     // While saves fail, the shards keep adding to their slices, which takes less memory.
     writer.flush()
+    var text = ""
     for edit shard in @shards {
-      for record in shard.take_records(run_end) { writer.add(record.text(shard.interface)) }
+      for record in shard.take_records(run_end) { text.add(record.text(shard.interface)) }
     }
 
+    writer.add(text)
     writer.flush()
   } catch e {
     Log.line("flowsup: the history wasn't saved: {e}")

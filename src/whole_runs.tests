@@ -563,3 +563,29 @@ test "of runs that start together, just one gets the history" {
     expect reported_totals(history_report()) == reported_totals(winner.stdout())
   })
 }
+
+test "however a run or a save is cut short, the history is exact, and the next run carries it on" {
+  on_machine(() => {
+    command =
+      "FLOWSUP_KEY={test_key_hex} run eth0 eth1 --rate 2 --flows 12 --packets 100 --history history"
+    _ = simulate(only: [:crash, :power_loss, :error], () => {
+      run_command("{command} --for 700ms --save-every 300ms")
+    })
+
+    before = run_command("report history")
+    next = run_command("{command} --for 300ms")
+    expect next.exit_code == 0
+    power_loss()
+
+    // A history that had no whole first line has no report.
+    expect before.exit_code == 0
+      or before.stderr.contains("line 1 ")
+      or before.stderr.contains("no such file")
+    earlier: List<Text> = if before.exit_code == 0 { [before.stdout] } else { [] }
+    after = history_report()
+    expect reported_totals(after) == sum_of(earlier + [next.stdout])
+
+    // A kill doesn't cut a batch this small, so the totals have nothing from inside a gap.
+    expect reported_totals(after) == totals_outside_gaps(after)
+  })
+}
