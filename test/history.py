@@ -1,0 +1,119 @@
+#!/usr/bin/env python3
+"""Tries the histories of the built program, $PROGRAM, with real files, in an empty folder."""
+import os
+import random
+import resource
+import subprocess
+import time
+from collections import Counter
+from contextlib import contextmanager
+from datetime import datetime, timedelta
+from pathlib import Path
+
+PROGRAM = os.environ["PROGRAM"]
+KEY = os.environ["FLOWSUP_KEY"] = "000102030405060708090a0b0c0d0e0f"
+
+
+@contextmanager
+def running(arguments):
+    # The time limit only ends a run that a failed test has left behind.
+    command = [PROGRAM, "run", "eth0", "eth1", "--for", "50s", *arguments.split()]
+    with subprocess.Popen(command, stdout=subprocess.PIPE, stderr=subprocess.PIPE, text=True) as run:
+        try:
+            yield run
+        finally:
+            run.kill()
+
+
+def output(arguments):
+    return subprocess.check_output([PROGRAM, *arguments.split()], text=True)
+
+
+def wait_until(condition):
+    deadline = time.monotonic() + 20
+    while not condition():
+        assert time.monotonic() < deadline, "timed out"
+        time.sleep(0.02)
+
+
+def wait_for_slices(path, count):
+    wait_until(lambda: path.exists() and path.read_text().count("\nend\n") >= count)
+
+
+def totals(report):
+    table = report.split("\nFlows\n")[1].split("\n\n")[0]
+    figures = Counter()
+    for *flow, packets, size in map(str.split, table.splitlines()[1:]):
+        figures.update({(*flow, "packets"): int(packets), (*flow, "bytes"): int(size)})
+    return figures
+
+
+def a_killed_run_frees_its_history_and_loses_nothing_that_was_saved():
+    history, saved, before = Path("killed"), "", Counter()
+    for _ in range(5):
+        with running("--history killed --save-every 10ms --crash-every 500ms --flows 2000"):
+            wait_for_slices(history, saved.count("\nend\n") + 2)
+            second = subprocess.run([PROGRAM, "run", "eth2", "--for", "1s", "--history", "killed"])
+            assert second.returncode == 2
+            assert totals(output("report killed")) > before
+            time.sleep(random.random() / 5)
+
+        text = history.read_text()
+        assert text.startswith(saved) and KEY not in text
+        saved = text[: text.rindex("\nend\n") + 5]
+        before = totals(output("report killed"))
+
+    last = output("run eth0 --history killed --for 300ms")
+    assert totals(output("report killed")) == before + totals(last)
+
+
+def a_save_that_stops_partway_is_made_up_for(recovers):
+    history = Path(f"limited-{recovers}")
+    with running(f"--history {history} --save-every 100ms --rate 1") as run:
+        wait_for_slices(history, 2)
+        _, hard = resource.prlimit(run.pid, resource.RLIMIT_FSIZE)
+        resource.prlimit(run.pid, resource.RLIMIT_FSIZE, (history.stat().st_size + 5000, hard))
+        for _ in range(3):
+            while "the history wasn't saved" not in (line := run.stderr.readline()):
+                assert line, "the run has ended"
+
+        saved = totals(output(f"report {history}"))
+        if recovers:
+            resource.prlimit(run.pid, resource.RLIMIT_FSIZE, (hard, hard))
+        run.terminate()
+        final, _ = run.communicate(timeout=20)
+
+    assert run.returncode == (0 if recovers else 1)
+    assert totals(output(f"report {history}")) == (totals(final) if recovers else saved)
+
+
+def a_large_history_slows_no_run_and_fills_no_memory():
+    output("run eth0 --history large --for 1ms")
+    first_line = Path("large").read_text().splitlines()[0]
+    start = datetime(2020, 1, 1)
+    stamps = [f"{start + timedelta(seconds=5 * n):%Y-%m-%dT%H:%M:%S}.000Z" for n in range(20_001)]
+    with open("large", "w") as file:
+        print(first_line, file=file)
+        for n in range(20_000):
+            print("slice eth0", stamps[n], stamps[n + 1], file=file)
+            file.writelines(f"tcp 10.0.0.1:{n} 192.0.2.1:{port} 1 60\n" for port in range(150))
+            print("end", file=file)
+
+    assert Path("large").stat().st_size > 100_000_000
+    command = [PROGRAM, "report", "large", "--from", stamps[9000], "--to", stamps[9002]]
+    with subprocess.Popen(command, stdout=subprocess.PIPE, text=True) as process:
+        assert sum(totals(process.stdout.read()).values()) == 2 * 150 * 61
+        _, status, usage = os.wait4(process.pid, 0)
+    assert status == 0 and usage.ru_maxrss < 50_000, f"{usage.ru_maxrss} KB"
+
+    size = Path("large").stat().st_size
+    with running("--history large --save-every 100ms") as run:
+        wait_until(lambda: Path("large").stat().st_size > size)
+        bytes_read = int(Path(f"/proc/{run.pid}/io").read_text().split()[1])
+    assert bytes_read < 3_000_000, bytes_read
+
+
+a_killed_run_frees_its_history_and_loses_nothing_that_was_saved()
+a_save_that_stops_partway_is_made_up_for(recovers=True)
+a_save_that_stops_partway_is_made_up_for(recovers=False)
+a_large_history_slows_no_run_and_fills_no_memory()
