@@ -155,6 +155,10 @@ fn supervise(interfaces: List<Text>, given: RunOptions) -> u8 {
 }
 
 fn report_on_history(file: Path, given: ReportOptions) -> u8 {
+  // It changes no file, and needs no key.
+  claim never uses files except [files.read]
+  claim never uses settings
+
   query = Query { window: Window { from: given.from, to: given.to }, interface: given.interface }
   (rate, summary) = history_reader.summarize(file, query) catch e {
     return match e {

@@ -1,6 +1,6 @@
 // Adds up one window of a history, a line at a time, and keeps nothing of the rest.
 import ./flow { Flow }
-import ./history { Line }
+import ./history { Line, Span }
 import ./ledger { Total }
 import ./timeline { Timeline, Window }
 
@@ -13,42 +13,93 @@ pub table LineProblem | message: LogLine {
   too_large           | "makes a total too large"
 }
 
-type Place = between_records | in_counted_slice(interface: Text) | in_other_slice
+pub data SliceLine { interface: Text, span: Span }
+
+// A flow line, and the slice that it's in.
+pub data Figure { slice: SliceLine, flow: Flow, total: Total }
 
 pub type Summary {
   query: Query,
-  place: Place = :between_records,
+  open_slice: SliceLine? = none,  // The slice whose `end` hasn't come yet.
   pub readonly totals: Map<Flow, Total> = Map(),
   pub readonly interfaces: Map<Text, InterfaceSummary> = Map(),
+  figures: ProofOnly<List<Figure>> = proof_only([]),  // All of them, in the window or not.
+}
+  // Each total is exactly the sum of its flow's lines, in the slices that start in the window.
+  claim every flow: Flow {
+    (@totals.get(flow) else Total {}).packets == packets_in(@figures, @query, flow)
+  }
+  claim every flow: Flow {
+    (@totals.get(flow) else Total {}).bytes == bytes_in(@figures, @query, flow)
+  }
+
+spec fn is_wanted(figure: Figure, query: Query, flow: Flow) -> Bool {
+  figure.flow == flow
+    and (if query.interface is some(name) { figure.slice.interface == name })
+    and query.window.has(figure.slice.span.start)
+}
+
+spec fn packets_in(figures: [Figure], query: Query, flow: Flow) -> Int {
+  figures.sum(figure => if is_wanted(figure, query, flow) { figure.total.packets } else { 0 })
+}
+
+spec fn bytes_in(figures: [Figure], query: Query, flow: Flow) -> Int {
+  figures.sum(figure => if is_wanted(figure, query, flow) { figure.total.bytes } else { 0 })
+}
+
+// Wherever a window is cut in two, no line is lost, and none is in both parts.
+pub proof fn adjoining_windows_add_up(figures: [Figure], whole: Query, cut: Moment, flow: Flow) {
+  require whole.window.has(cut)
+
+  spec first = Query { ..whole, window: Window { from: whole.window.from, to: cut } }
+  spec second = Query { ..whole, window: Window { from: cut, to: whole.window.to } }
+  claim packets_in(figures, first, flow) + packets_in(figures, second, flow)
+    == packets_in(figures, whole, flow)
+  claim bytes_in(figures, first, flow) + bytes_in(figures, second, flow)
+    == bytes_in(figures, whole, flow)
 }
 
 pub fn Summary.new(query: Query) -> Summary { Summary { query } }
 
 // A slice's lines count as they come, so the caller has to leave out one that's unfinished.
 pub fn Summary.add(edit self, line: Line) {
-  match (@place, line) {
-    (:between_records, :slice(interface, span)) => {
-      @place = :in_other_slice
-      if not @query.includes(interface) { return }
-      @timeline(interface).add_slice(span)
-      if @query.window.counts(span) { @place = :in_counted_slice(interface) }
+  claim if succeeds and line is :flow(flow, total) {
+    old @open_slice is some(slice) and @figures == old @figures + [Figure { slice, flow, total }]
+  } else {
+    @figures == old @figures
+  }
+
+  claim if succeeds and line is :slice(interface, span) {
+    @open_slice == SliceLine { interface, span }
+  }
+
+  claim if line is :flow(_, _) { @open_slice == old @open_slice }
+  claim @query == old @query
+
+  match (@open_slice, line) {
+    (none, :slice(interface, span)) => {
+      if @query.includes(interface) { @timeline(interface).add_slice(span) }
+      @open_slice = SliceLine { interface, span }
     }
-    (:between_records, :gap(interface, span, cause)) => {
+    (none, :gap(interface, span, cause)) => {
       if @query.includes(interface) { @timeline(interface).add_gap(span, cause) }
     }
-    (:in_counted_slice(interface), :flow(flow, total)) => {
-      add_to(edit @interfaces[interface].total, total)
-      add_to(edit @totals.get_or_insert(flow, Total {}), total)
+    (some(slice), :flow(flow, total)) => {
+      if @query.includes(slice.interface) and @query.window.counts(slice.span) {
+        add_to(edit @interfaces[slice.interface].total, total)
+        add_to(edit @totals.get_or_insert(flow, Total {}), total)
+      }
+
+      @figures = proof_only(@figures + [Figure { slice, flow, total }])
     }
-    (:in_other_slice, :flow(_, _)) => {}
-    (:in_counted_slice(_) | :in_other_slice, :end) => @place = :between_records
+    (some(_), :end) => @open_slice = none
     else => fail LineProblem.malformed
   }
 }
 
 // Call this after the last line. Fails if that's in the middle of a slice.
 pub fn Summary.finish(edit self) {
-  if @place is not :between_records { fail LineProblem.malformed }
+  if @open_slice is not none { fail LineProblem.malformed }
   for _, edit interface in @interfaces { interface.timeline.finish() }
 }
 

@@ -1,5 +1,4 @@
 // Compares summaries with a plain model, which follows the ticket's words and holds everything.
-import ./history { Span }
 import ./samples { at, tcp }
 import ./timeline { ListedGap }
 

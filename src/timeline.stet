@@ -23,45 +23,98 @@ pub type Timeline {
   last_end: Moment? = none,           // Where the latest slice or gap ended, in the window or not.
   pub readonly extent: Span? = none,  // From the earliest time that's shown to the latest.
   pub readonly gaps: List<ListedGap> = [],
+  slices: ProofOnly<List<Span>> = proof_only([]),  // All of them, in the window or not.
+}
+  // Time that the history lacks is never shown as captured.
+  claim every time: Moment {
+    if @extent is some(shown) and shown.start <= time < shown.end {
+      is_accounted_for(@slices, @gaps, time)
+    }
+  }
+
+  // Nor does any go missing from the window, on the way to where the history has got.
+  claim every time: Moment {
+    if @window.has(time) and @last_end is some(end) {
+      if (@window.from is not none and time < end)
+          or (@extent is some(shown) and (shown.start <= time < end or end <= time < shown.end)) {
+        is_accounted_for(@slices, @gaps, time)
+      }
+    }
+  }
+  claim if @extent is some(shown) {
+    @last_end is not none
+      and (if @window.from is some(from) { from <= shown.end })
+      and (if @window.to is some(to) { shown.start < to })
+  }
+
+pub spec fn Window.has(self, time: Moment) -> Bool {
+  (if @from is some(from) { from <= time }) and (if @to is some(to) { time < to })
+}
+
+spec fn is_accounted_for(slices: [Span], gaps: [ListedGap], time: Moment) -> Bool {
+  any slice in slices { is_during(slice, time) } or any gap in gaps { is_during(gap.span, time) }
+}
+
+spec fn is_during(span: Span, time: Moment) -> Bool {
+  span.start <= time < span.end or span.end <= time < span.start
 }
 
 pub fn Timeline.new(window: Window) -> Timeline { Timeline { window } }
 
 pub fn Timeline.add_slice(edit self, span: Span) {
+  claim @slices == old @slices + [span]
+
   @skip_to(span.start)
-  if @window.counts(span) { @show(span) }
+  if @window.counts(span) { @extent = widened(@extent, span) }
   @last_end = span.end
+  @slices = proof_only(@slices + [span])
 }
 
 pub fn Timeline.add_gap(edit self, span: Span, cause: Str) {
+  claim @slices == old @slices
+
   @skip_to(span.start)
-  @list(span, cause)
-  @last_end = span.end
+  @pass_gap(span, cause)
 }
 
 // Call this after the last slice or gap.
 pub fn Timeline.finish(edit self) {
+  // Each moment of a window with both ends is in a slice, or in a gap that's listed.
+  claim every time: Moment {
+    if @window.from is some(from) and @window.to is some(to) and from <= time < to {
+      @last_end is none or is_accounted_for(@slices, @gaps, time)
+    }
+  }
+
+  claim @slices == old @slices
+
   if @last_end is some(end) and @window.to is some(to) and end < to { @skip_to(to) }
 }
 
 // The history has nothing between where it had got to and `time`.
 fn Timeline.skip_to(edit self, time: Moment) {
-  if @last_end is some(end) {
-    if end != time { @list(Span { start: end, end: time }, not_recorded) }
-  } else if @window.from is some(from) and from < time {
-    @list(Span { start: from, end: time }, not_recorded)
+  claim @last_end == time and @slices == old @slices and @window == old @window
+
+  if @last_end is none { @last_end = min(@window.from else time, time) }
+  if @last_end is some(end) and end != time {
+    @pass_gap(Span { start: end, end: time }, not_recorded)
+  }
+}
+
+fn Timeline.pass_gap(edit self, span: Span, cause: Str) {
+  proved require @last_end == span.start
+
+  claim @last_end == span.end and @slices == old @slices and @window == old @window
+
+  if @window.lists(span) {
+    @gaps.push(ListedGap { span, cause })
+    @extent = widened(@extent, span)
   }
 
-  @last_end = time
+  @last_end = span.end
 }
 
-fn Timeline.list(edit self, span: Span, cause: Str) {
-  if not @window.lists(span) { return }
-  @gaps.push(ListedGap { span, cause })
-  @show(span)
-}
-
-fn Timeline.show(edit self, span: Span) {
-  shown = @extent else Span { start: span.start, end: span.start }
-  @extent = Span { start: min(shown.start, span.earlier()), end: max(shown.end, span.later()) }
+fn widened(extent: Span?, span: Span) -> Span {
+  shown = extent else Span { start: span.start, end: span.start }
+  Span { start: min(shown.start, span.earlier()), end: max(shown.end, span.later()) }
 }
