@@ -8,10 +8,37 @@ import ./lines { FlowLine }
 pub type Recorder {
   finished: List<Record> = [],
   open: TimeSlice? = none,  // The batches that have been confirmed since the last of those.
-  unconfirmed: Map<Flow, Total> = Map(),  // The lines that have been counted since then.
+  // The lines that have been counted since then.
+  pub readonly unconfirmed: Map<Flow, Total> = Map(),
 }
 
-pub fn Recorder.new() -> Recorder { Recorder {} }
+pub type Measure = packets | bytes
+
+pub spec fn amount(totals: Map<Flow, Total>, flow: Flow, measure: Measure) -> Int {
+  total = totals.get(flow) else Total {}
+  if measure is :packets { total.packets } else { total.bytes }
+}
+
+pub spec fn amount_in(records: [Record], flow: Flow, measure: Measure) -> Int {
+  records.sum(record => if record is :slice(slice) {
+    amount(slice.totals, flow, measure)
+  } else {
+    0
+  })
+}
+
+// How much of a flow has been counted, and not yet taken for a save.
+pub spec fn Recorder.held(self, flow: Flow, measure: Measure) -> Int {
+  amount_in(@finished, flow, measure)
+    + (if @open is some(slice) { amount(slice.totals, flow, measure) } else { 0 })
+    + amount(@unconfirmed, flow, measure)
+}
+
+pub fn Recorder.new() -> Recorder {
+  claim every flow: Flow, measure: Measure { result.held(flow, measure) == 0 }
+
+  Recorder {}
+}
 
 pub fn Recorder.count(edit self, line: FlowLine) {
   add(edit @unconfirmed, line.header.flow(), Total { packets: line.packets, bytes: line.bytes })
@@ -19,9 +46,13 @@ pub fn Recorder.count(edit self, line: FlowLine) {
 
 // The lines since the last confirmed time are all the traffic of this batch.
 pub fn Recorder.confirm(edit self, batch: Span) {
+  claim every flow: Flow, measure: Measure {
+    @held(flow, measure) == (old self).held(flow, measure)
+  }
+
   totals = replace(edit @unconfirmed, Map())
   if edit @open is some(slice) {
-    for flow, total in totals { add(edit slice.totals, flow, total) }
+    add_all(edit slice.totals, totals)
     slice.end = batch.end
   } else {
     @open = TimeSlice { start: batch.start, end: batch.end, totals }
@@ -30,6 +61,12 @@ pub fn Recorder.confirm(edit self, batch: Span) {
 
 // A gap has opened. Its lines get a slice of their own, so that the one before stays exact.
 pub fn Recorder.interrupt(edit self, gap_start: Moment) {
+  claim every flow: Flow, measure: Measure {
+    @held(flow, measure) == (old self).held(flow, measure)
+  }
+
+  claim @unconfirmed.is_empty()
+
   @close_slice()
   if @unconfirmed.is_empty() { return }
   totals = replace(edit @unconfirmed, Map())
@@ -40,12 +77,33 @@ pub fn Recorder.add_gap(edit self, gap: Gap) { @finished.push(:gap(gap)) }
 
 // Returns all that's ready to be saved, and forgets it. Unconfirmed lines wait for the next time.
 pub fn Recorder.take_records(edit self) -> List<Record> {
+  claim every flow: Flow, measure: Measure {
+    amount_in(result, flow, measure) + @held(flow, measure) == (old self).held(flow, measure)
+      and @held(flow, measure) == amount(old @unconfirmed, flow, measure)
+  }
+
   @close_slice()
   replace(edit @finished, [])
 }
 
 fn Recorder.close_slice(edit self) {
   if @open.take() is some(slice) { @finished.push(:slice(slice)) }
+}
+
+fn add_all(edit totals: Map<Flow, Total>, more: Map<Flow, Total>) {
+  claim every flow: Flow, measure: Measure {
+    amount(totals, flow, measure) == amount(old totals, flow, measure) + amount(more, flow, measure)
+  }
+
+  for flow, total in more {
+    invariant every other: Flow, measure: Measure {
+      amount(totals, other, measure)
+        == amount(old totals, other, measure)
+          + if _rest.has(other) { 0 } else { amount(more, other, measure) }
+    }
+
+    add(edit totals, flow, total)
+  }
 }
 
 fn add(edit totals: Map<Flow, Total>, flow: Flow, more: Total) {

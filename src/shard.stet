@@ -4,11 +4,12 @@ import backoff
 import system
 import time
 import ./coverage { Cause, Coverage, Gap }
+import ./flow { Flow }
 import ./history { Record, Span }
 import ./ledger { Ledger }
 import ./lines { Count, Message }
 import ./reading { Reading }
-import ./recorder { Recorder }
+import ./recorder { Measure, Recorder, amount, amount_in }
 
 const first_restart_delay = 100ms
 const longest_restart_delay = 5s
@@ -45,6 +46,12 @@ pub type Shard {
     if @child is :due(_) and old @child is not :due(_) { @coverage.state is :down(_) }
   }
 
+  // A line only waits to go into a slice while its batch may yet be confirmed.
+  claim if @recorder is some(kept) and not kept.unconfirmed.is_empty() {
+    @coverage.state is :capturing and @is_mid_batch
+  }
+  claim every method { (@recorder is none) == (old @recorder is none) }
+
   // No gap is ever dropped: a closed one stays as it is, and an open one goes on or gets its end.
   claim every method {
     @interface == old @interface and (old @coverage.closed_gaps).is_prefix_of(@coverage.closed_gaps)
@@ -73,6 +80,11 @@ pub spec fn Shard.reading(self, ledger: Ledger) -> Reading {
     last_number: ledger.lines_counted(@interface),
     counted: ledger.counted,
   }
+}
+
+// How much of a flow is waiting to go into the history.
+pub spec fn Shard.held(self, flow: Flow, measure: Measure) -> Int {
+  if @recorder is some(kept) { kept.held(flow, measure) } else { 0 }
 }
 
 pub fn Shard.new(
@@ -150,6 +162,13 @@ fn Shard.handle(edit self, edit ledger: Ledger, message: Message) {
     @coverage.closed_gaps
       == old @coverage.closed_gaps
         + [Gap { start: old @coverage.until, end: time, cause: :clock_jumped }]
+  }
+
+  // The history gets just what the totals get.
+  claim every flow: Flow, measure: Measure {
+    @recorder is none
+      or @held(flow, measure) - (old self).held(flow, measure)
+        == amount(ledger.totals, flow, measure) - amount(old ledger.totals, flow, measure)
   }
 
   // Only a flow line changes a total, so a gap adds nothing.
@@ -252,6 +271,16 @@ pub fn Shard.child_ended(edit self, cause: Cause, was_asked_to_stop: Bool, now: 
 // Returns the slices and gaps that are new since the last call. If the run has ended, that includes
 // a gap that's still open.
 pub fn Shard.take_records(edit self, run_end: Moment?) -> List<Record> {
+  // Whatever isn't handed over is kept, and nothing is both.
+  claim every flow: Flow, measure: Measure {
+    amount_in(result, flow, measure) + @held(flow, measure) == (old self).held(flow, measure)
+  }
+
+  // Nothing is kept back once the child has ended, since it then leaves no batch open.
+  claim every flow: Flow, measure: Measure {
+    (@coverage.state is :capturing and @is_mid_batch) or @held(flow, measure) == 0
+  }
+
   edit recorder = @recorder else return []
   if run_end is some(end) and @coverage.state is :down(cause) {
     recorder.add_gap(Gap { start: @coverage.until, end, cause })
@@ -261,6 +290,10 @@ pub fn Shard.take_records(edit self, run_end: Moment?) -> List<Record> {
 }
 
 fn Shard.record_gap(edit self, cause: Cause) {
+  claim every flow: Flow, measure: Measure {
+    @held(flow, measure) == (old self).held(flow, measure)
+  }
+
   @coverage.interrupt(cause)
   if edit @recorder is some(recorder) { recorder.interrupt(@coverage.until) }
   log_gap(@interface, @coverage.until, ": {cause.describe()}")

@@ -64,6 +64,9 @@ pub fn run(options: Options, signals: SignalQueue) -> Outcome {
   claim never uses Ledger.add except [Supervisor.handle_event]
   claim Ledger.new.calls.size <= 1
 
+  // Records only leave a shard to be saved.
+  claim never uses Shard.take_records except [Supervisor.try_to_save_history]
+
   // Each report has the interfaces that were asked for, and is saved whole.
   claim before Supervisor.report(supervisor, _, _) {
     supervisor.shards.map(shard => shard.interface) == options.interfaces
