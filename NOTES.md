@@ -80,6 +80,9 @@
 - A last slice with no `end` is unfinished, whatever follows its first line.
 - A run only checks a history's first line and its end. It's refused if what it would keep doesn't end
   with a whole slice or gap. An unfinished first line is dropped like any other.
+- A history that was already started is only refused as unwritable if it can't be opened and locked. If
+  its disk is full, the run goes on, and its saves fail.
+- If FILE is a link to a missing file, a refused run may leave that file there, empty.
 - `report` checks every line, whatever the window or the interface. A line over 1 MiB is malformed,
   and so is one that takes a figure or a total to 2^127.
 - `report` needs a regular file with a whole first line, so it refuses a pipe or an empty file. If
