@@ -87,4 +87,6 @@
   and so is one that takes a figure or a total to 2^127.
 - `report` needs a regular file with a whole first line, so it refuses a pipe or an empty file. If
   there's no interface yet, that table says `none`. If it can't print, it exits with 1.
+- `report` may show whole slices from a save that hasn't finished. If a power cut or a failing disk
+  then loses them, their time shows as `not recorded`.
 - `--from` and `--to` count to the microsecond, and are printed to the millisecond.

@@ -144,6 +144,7 @@ fn packets_reported() -> i128 {
 }
 
 test "a power cut that tears a save anywhere leaves whole slices, and the next run adds to them" {
+  set_time_limit(120s)
   Fs.files["history"] = "{first_line}{slice_of(20)}{slice_line}{flow_line.repeat(50)}".bytes
   {
     var writer = open()

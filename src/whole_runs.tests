@@ -4,8 +4,8 @@ import exec { Script, ScriptStep }
 import sim
 import time
 import server/scenarios {
-  becomes_true, main_host, move_clock, power_loss, read_file, run_command, set_disk_fault,
-  start_command, wait, write_file,
+  becomes_true, main_host, move_clock, power_loss, read_file, read_file_bytes, run_command,
+  set_disk_fault, start_command, wait, write_file,
 }
 import ./main
 import ./samples { rows_of, test_key, test_key_hex }
@@ -572,15 +572,17 @@ test "however a run or a save is cut short, the history is exact, and the next r
       run_command("{command} --for 700ms --save-every 300ms")
     })
 
-    before = run_command("report history")
+    // A killed run's last write may not be synced yet, so this takes the file as the next run finds
+    // it.
+    found = read_file_bytes("history") else []
     next = run_command("{command} --for 300ms")
     expect next.exit_code == 0
     power_loss()
 
     // A history that had no whole first line has no report.
-    expect before.exit_code == 0
-      or before.stderr.contains("line 1 ")
-      or before.stderr.contains("no such file")
+    write_file("found", found)
+    before = run_command("report found")
+    expect before.exit_code == 0 or not found.has('\n')
     earlier: List<Text> = if before.exit_code == 0 { [before.stdout] } else { [] }
     after = history_report()
     expect reported_totals(after) == sum_of(earlier + [next.stdout])
