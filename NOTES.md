@@ -1,13 +1,11 @@
 # Notes
 
 ## Open questions about the spec
-- **Is a sector of zeros near the end of a history a malformed line, or an unfinished save?** A power
-  cut can lose the middle of a save and keep its end, and the format doesn't say where a save began.
-  So a run syncs at least once a MiB, and zeros at the end of a 512-byte sector in the last MiB are
-  taken for such a loss: the slice or line that they're in, and all after it, count as unfinished. A
-  disk that later zeroes a sector there looks the same. Anywhere else, zeros make a line malformed.
-- **Should a run follow a history that's archived under it?** It doesn't. While FILE is moved,
-  replaced or changed by another program, each save fails.
+- **What should `report` do with a file that's given twice?** Nothing may be counted twice, so one
+  file counts once, under however many names or links. A copy is another file, and can't be told from
+  a run whose clock was set back. So it counts again, with a `not recorded` gap that runs backward.
+- **Is an empty file "a file with no slice or gap"?** It's taken not to be a history at all. A file
+  without a whole first line is refused among others, as it is alone.
 
 ## Rules that must always hold
 1. A flow is sampled in both directions or in neither, and on every interface or on none.
@@ -20,11 +18,12 @@
 6. The sampling key never appears in a command line, a log, a report or a history.
 7. Time that the clock skipped in a jump is never reported as captured.
 8. A stuck log never stops capture, or hides a gap from the report.
-9. Adjoining windows add up exactly to the whole history, and that to the final totals of its runs,
-   if each saved to the end.
-10. However a run or a save is cut short, nothing is counted twice, and time that the history lacks
-    is never reported as captured.
+9. Adjoining windows add up exactly to the whole history, across its files too, and that to the final
+   totals of its runs, if each saved to the end.
+10. However a run or a save is cut short, nothing is counted twice. Time that none of a history's
+    files has is never reported as captured.
 11. Nothing that was saved in a history ever changes, apart from an unfinished last slice or line.
+12. A report on one file prints just what it did before `report` took several.
 
 ## Other rules
 - A flow is a protocol and two endpoints. Only the endpoints are hashed, so TCP and UDP between the
@@ -78,6 +77,11 @@
   say "still down".
 - While saves fail, slices grow longer and not more numerous, so memory doesn't grow with the wait.
 - A last slice with no `end` is unfinished, whatever follows its first line.
+- A power cut can lose the middle of a save and keep its end, so a run syncs at least once a MiB. Zeros
+  at the end of a 512-byte sector in a file's last MiB count as an unfinished save, with the slice or
+  line that they're in and all after it. Anywhere else, zeros make a line malformed.
+- A run doesn't follow a history that's moved. While FILE is moved, replaced or changed by another
+  program, each save fails.
 - A run only checks a history's first line and its end. It's refused if what it would keep doesn't end
   with a whole slice or gap. An unfinished first line is dropped like any other.
 - A history that was already started is only refused as unwritable if it can't be opened and locked. If
@@ -85,8 +89,15 @@
 - If FILE is a link to a missing file, a refused run may leave that file there, empty.
 - `report` checks every line, whatever the window or the interface. A line over 1 MiB is malformed,
   and so is one that takes a figure or a total to 2^127.
-- `report` needs a regular file with a whole first line, so it refuses a pipe or an empty file. If
-  there's no interface yet, that table says `none`. If it can't print, it exits with 1.
+- `report` needs regular files, so it refuses a pipe. If there's no interface yet, that table says
+  `none`. If it can't print, it exits with 1.
+- A refusal names the file at fault on standard error, even if it's the only file.
+- If rates or keys differ, "the rest" are the largest group of files that agree, or of equal groups the
+  one that's named first. The refusal names the first file outside that group, and the first in it. A
+  file with no slice or gap has to agree too.
+- Files whose times overlap are still taken whole, one after the other.
+- If a file is cut or replaced under `report`, it starts again, up to ten times, and then refuses. A
+  file that had no slice or gap as the report began adds nothing, even if a run has saved one since.
 - `report` may show whole slices from a save that hasn't finished. If a power cut or a failing disk
   then loses them, their time shows as `not recorded`.
 - `--from` and `--to` count to the microsecond, and are printed to the millisecond.
