@@ -8,7 +8,7 @@ import ./summary { LineProblem, Query, Summary }
 // A run cuts off what a failed save wrote, and a read that meets that has to start again.
 const max_retries = 10
 
-pub data BadLine { number: Int, problem: LineProblem }
+pub data BadLine { file: Text, number: Int, problem: LineProblem }
 
 pub fn summarize(path: Path, query: Query) -> (Rate, Summary) {
   file = io.open(path)
@@ -37,6 +37,6 @@ fn summarize_saved(file: io.File, query: Query) -> (Rate, Summary) {
     summary.finish()
     (sampling.rate, summary)
   } catch LineProblem(problem) {
-    fail BadLine { number, problem }
+    fail BadLine { file: file.name, number, problem }
   }
 }

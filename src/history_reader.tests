@@ -53,12 +53,16 @@ test "a malformed line is refused with its number" {
     ("{gap_line.trim_end()}{"d".repeat(1 << 20)}\n", 5),
   )
 
-  expect counts("{first_line}{slice_of(1)}{rest}") fails BadLine { number, problem: :malformed }
+  expect counts("{first_line}{slice_of(1)}{rest}") fails BadLine {
+    file: "history",
+    number,
+    problem: :malformed,
+  }
 }
 
 test "a file without a whole first line isn't a history" {
   contents: Text = each("", "flowsup history 4 k", "notes\n", slice_of(1))
-  expect counts(contents) fails BadLine { number: 1, problem: :malformed }
+  expect counts(contents) fails BadLine { file: "history", number: 1, problem: :malformed }
 }
 
 test "a read that finds the file shorter starts again, and counts nothing twice" {

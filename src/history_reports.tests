@@ -203,7 +203,7 @@ test "times may run backward, and figures may pass 64 bits" {
 test "a slice with no end in the middle is refused, even outside the window" {
   with_history(two_runs.replace("2 200\nend\n", "2 200\n"), () => {
     expect refusal("history.txt --to 2027-01-07T14:05:01Z")
-      == "flowsup: line 16 of the history is malformed\n"
+      == "flowsup: history.txt: line 16 of the history is malformed\n"
   })
 }
 
@@ -216,8 +216,8 @@ test "a wrong interface, window, --top or file is refused" {
       ("history.txt --from 2027-01-07", "has to be a time"),
       ("history.txt --to 1800000000", "has to be a time"),
       ("history.txt --top 0", "--top"),
-      ("missing.txt", "can't be read"),
-      (".", "can't be read"),
+      ("missing.txt", "can't be read: \"missing.txt\""),
+      (".", "can't be read: \".\""),
     ] {
       expect refusal(arguments).contains(reason)
     }

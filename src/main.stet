@@ -162,8 +162,10 @@ fn report_on_history(file: Path, given: ReportOptions) -> u8 {
   query = Query { window: Window { from: given.from, to: given.to }, interface: given.interface }
   (rate, summary) = history_reader.summarize(file, query) catch e {
     return match e {
-      BadLine(line) =>
-        io.report(2, "flowsup: line {line.number} of the history {line.problem.message}")
+      BadLine(line) => io.report(
+        2,
+        "flowsup: {line.file}: line {line.number} of the history {line.problem.message}",
+      )
       io.Error(reason) => io.report(2, "flowsup: the history can't be read: {reason}")
     }
   }
