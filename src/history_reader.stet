@@ -1,42 +1,86 @@
-// Reads a history for a report. It takes no lock, so it never holds up a run.
+// Reads a history's files for a report. It takes no lock, so it never holds up a run.
 import io
 import ./history
 import ./history_end
+import ./history_parts { Part }
 import ./sampling { Rate }
 import ./summary { LineProblem, Query, Summary }
 
-// A run cuts off what a failed save wrote, and a read that meets that has to start again.
+// A run cuts off what a failed save wrote, and a read that meets that has to start again. So does
+// one that finds another file in the place of the one that it put in order.
 const max_retries = 10
 
 pub data BadLine { file: Text, number: Int, problem: LineProblem }
 
-pub fn summarize(path: Path, query: Query) -> (Rate, Summary) {
-  file = io.open(path)
-  if file.stat().kind is not :file | :folder { fail file.error(:not_file) }
+// A file without its unfinished end.
+type SavedFile { file: io.File, size: Size }
+
+pub fn summarize(paths: [Path], query: Query) -> (Rate, Summary) {
+  require not paths.is_empty()
+
   for _ in 0..max_retries {
-    return summarize_saved(file, query) catch io.Error { reason: :busy, .. } { continue }
+    return summarize_saved(paths, query) catch io.Error { reason: :busy, .. } { continue }
   }
 
-  summarize_saved(file, query)
+  summarize_saved(paths, query)
 }
 
-fn summarize_saved(file: io.File, query: Query) -> (Rate, Summary) {
+// Each file is opened twice, because there may be more of them than can be open at once.
+fn summarize_saved(paths: [Path], query: Query) -> (Rate, Summary) {
+  parts = paths.map(path => SavedFile.open(path).part())
+  sampling = history_parts.shared_sampling(parts)
+  var summary = Summary.new(query)
+  for at in history_parts.reading_order(parts) {
+    saved = SavedFile.open(paths[at])
+    if saved.part() != parts[at] { fail saved.file.error(:busy) }
+    saved.add_to(edit summary)
+  }
+
+  summary.finish()
+  (sampling.rate, summary)
+}
+
+fn SavedFile.open(path: Path) -> SavedFile {
+  file = io.open(path)
+  if file.stat().kind is not :file | :folder { fail file.error(:not_file) }
   size = history_end.saved_size(file)
-  var reader = file.reader(max_bytes: size), summary = Summary.new(query), number = 1
+  SavedFile { file, size }
+}
+
+fn SavedFile.part(self) -> Part {
+  var reader = @file.reader(max_bytes: @size)
+  first_line = history_end.next_line(edit reader) else fail @bad_line(1)
+  sampling = history.parse_first_line(first_line) else fail @bad_line(1)
+  if reader.fill(1) == 0 { return Part { file: @file.name, sampling, start: none } }
+
+  second_line = history_end.next_line(edit reader) else fail @bad_line(2)
+  match history.parse_line(second_line) {
+    some(:slice(_, span) | :gap(_, span, _)) => Part {
+      file: @file.name,
+      sampling,
+      start: span.start,
+    }
+    else => fail @bad_line(2)
+  }
+}
+
+fn SavedFile.add_to(self, edit summary: Summary) {
+  var reader = @file.reader(max_bytes: @size), number = 2
+  _ = history_end.next_line(edit reader)  // `part` has checked the first line.
   {
-    first_line = history_end.next_line(edit reader) else fail LineProblem.malformed
-    sampling = history.parse_first_line(first_line) else fail LineProblem.malformed
-    number += 1
     while reader.fill(1) > 0 {
       line = history_end.next_line(edit reader) else fail LineProblem.malformed
       summary.add(history.parse_line(line) else fail LineProblem.malformed)
       number += 1
     }
 
-    if reader.position() < size { fail file.error(:busy) }
-    summary.finish()
-    (sampling.rate, summary)
+    if reader.position() < @size { fail @file.error(:busy) }
+    summary.end_file()
   } catch LineProblem(problem) {
-    fail BadLine { file: file.name, number, problem }
+    fail @bad_line(number, problem)
   }
+}
+
+fn SavedFile.bad_line(self, number: Int, problem: LineProblem = :malformed) -> BadLine {
+  BadLine { file: @file.name, number, problem }
 }

@@ -13,7 +13,7 @@ fn slice_of(packets: Int) -> Text { "{slice_line}{flow_line.repeat(packets)}end\
 // Returns how many packets and gaps the history has.
 fn counts(contents: [u8]) -> (i128, Int) {
   Fs.files["history"] = contents
-  (_, summary) = summarize("history", Query { window: Window {} })
+  (_, summary) = summarize(["history"], Query { window: Window {} })
   gaps = summary.interfaces.values().sum(interface => interface.timeline.gaps.size)
   (summary.totals.values().sum(total => total.packets), gaps)
 }

@@ -139,7 +139,7 @@ test "a file that another program has cut or added to is left alone" {
 }
 
 fn packets_reported() -> i128 {
-  (_, summary) = history_reader.summarize("history", Query { window: Window {} })
+  (_, summary) = history_reader.summarize(["history"], Query { window: Window {} })
   summary.totals.values().sum(total => total.packets)
 }
 

@@ -1,5 +1,5 @@
 // flowsup run INTERFACE... [OPTIONS]
-// flowsup report FILE [OPTIONS]
+// flowsup report FILE... [OPTIONS]
 // flowsup capture INTERFACE [OPTIONS]
 import cli
 import io
@@ -9,6 +9,7 @@ import tasks
 import unix
 import ./capture { CrashInterval, Simulation }
 import ./history
+import ./history_parts { Mismatch }
 import ./history_reader { BadLine }
 import ./history_writer { Refusal }
 import ./lines { Setup }
@@ -35,7 +36,7 @@ const stop_signals: [unix.SignalKind] = [:int, :term, :hup]
 type Command =
   | run(interfaces: Interfaces, RunOptions)  // supervise one capture child for each interface
   | capture(interface: Interface, SimulationOptions)  // be one such child
-  | report(file: cli.File, ReportOptions)  // report on a window of a history
+  | report(files: Files, ReportOptions)  // report on a window of a history, in one file or several
 
 // A name is one word in a report, so it can't be blank or hold a space or a control character.
 type Interface = Text where history.is_one_word(it), "has to be one word"
@@ -44,6 +45,7 @@ type Interface = Text where history.is_one_word(it), "has to be one word"
 type Interfaces = List<Interface>
   where it.size > 0, Set.of(it).size == it.size, "can't name one twice"
 
+type Files = List<cli.File> where it.size > 0
 type Interval = Duration where it > 0s
 
 data RunOptions {
@@ -154,18 +156,19 @@ fn supervise(interfaces: List<Text>, given: RunOptions) -> u8 {
   if outcome.save_failed { 1 } else { 0 }
 }
 
-fn report_on_history(file: Path, given: ReportOptions) -> u8 {
+fn report_on_history(paths: [Path], given: ReportOptions) -> u8 {
   // It changes no file, and needs no key.
   claim never uses files except [files.read]
   claim never uses settings
 
   query = Query { window: Window { from: given.from, to: given.to }, interface: given.interface }
-  (rate, summary) = history_reader.summarize(file, query) catch e {
+  (rate, summary) = history_reader.summarize(paths, query) catch e {
     return match e {
       BadLine(line) => io.report(
         2,
         "flowsup: {line.file}: line {line.number} of the history {line.problem.message}",
       )
+      Mismatch(mismatch) => io.report(2, "flowsup: {mismatch}")
       io.Error(reason) => io.report(2, "flowsup: the history can't be read: {reason}")
     }
   }
@@ -188,7 +191,7 @@ fn follow_command_line() -> u8 {
     :capture(interface, options) => capture.run(interface, options.simulation()) catch e {
       io.report(1, "flowsup: capture on {interface}: {e}")
     }
-    :report(file, options) => report_on_history(file.path(), options)
+    :report(files, options) => report_on_history(files.map(file => file.path()), options)
   }
 }
 

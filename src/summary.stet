@@ -97,9 +97,13 @@ pub fn Summary.add(edit self, line: Line) {
   }
 }
 
-// Call this after the last line. Fails if that's in the middle of a slice.
-pub fn Summary.finish(edit self) {
+// Call this after each file's last line. Fails if that's in the middle of a slice.
+pub fn Summary.end_file(self) {
   if @open_slice is not none { fail LineProblem.malformed }
+}
+
+// Call this after the last file.
+pub fn Summary.finish(edit self) {
   for _, edit interface in @interfaces { interface.timeline.finish() }
 }
 

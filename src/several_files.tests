@@ -1,0 +1,248 @@
+// These tests run `flowsup report` on several files. The first ones are the ticket's cases.
+import server/scenarios { read_file, run_command, write_file }
+import ./main
+
+with scenarios
+
+const first_line = "flowsup history 4 9f3c0a71\n"
+
+const archived = """
+  flowsup history 4 9f3c0a71
+  slice eth1 2027-01-07T23:59:45.000Z 2027-01-07T23:59:50.000Z
+  udp [2001:db8::3]:53 [fd00::1c]:49179 3 600
+  end
+  slice eth0 2027-01-07T23:59:45.001Z 2027-01-07T23:59:50.000Z
+  tcp 10.0.0.1:49152 192.0.2.1:443 12 9000
+  end
+  gap eth1 2027-01-07T23:59:50.000Z 2027-01-07T23:59:50.300Z exited with code 70
+  slice eth0 2027-01-07T23:59:50.000Z 2027-01-07T23:59:55.000Z
+  tcp 10.0.0.1:49152 192.0.2.1:443 2 400
+  end
+  slice eth1 2027-01-07T23:59:50.300Z 2027-01-07T23:59:55.000Z
+  tcp 10.0.0.9:49160 192.0.2.4:443 7 7000
+  tcp 10.0.0.1:49152 192.0.2.1:443 5 50
+  """
+
+const current = """
+  flowsup history 4 9f3c0a71
+  slice wan0 2027-01-08T00:00:02.000Z 2027-01-08T00:00:07.000Z
+  tcp 10.0.0.2:49153 192.0.2.2:443 1 600
+  end
+  slice eth0 2027-01-08T00:00:02.001Z 2027-01-08T00:00:07.000Z
+  tcp 192.0.2.1:443 10.0.0.1:49152 8 1000
+  end
+  slice eth0 2027-01-08T00:00:07.000Z 2027-01-08T00:00:12.000Z
+  udp 10.0.0.1:49152 192.0.2.1:443 2 200
+  end
+
+  """
+
+const file_a = """
+  flowsup history 4 9f3c0a71
+  slice eth0 2027-01-07T14:05:05.000Z 2027-01-07T14:05:10.000Z
+  tcp 10.0.0.1:49152 192.0.2.1:443 1 100
+  end
+
+  """
+
+const file_c = """
+  flowsup history 4 9f3c0a71
+  slice eth1 2027-01-07T14:05:00.000Z 2027-01-07T14:05:10.000Z
+  tcp 10.0.0.2:49153 192.0.2.2:443 2 300
+  end
+
+  """
+
+const file_d = """
+  flowsup history 4 9f3c0a71
+  gap eth0 2027-01-07T14:05:00.000Z 2027-01-07T14:05:01.000Z exited with code 70
+  slice eth0 2027-01-07T14:05:01.000Z 2027-01-07T14:05:05.000Z
+  tcp 10.0.0.1:49152 192.0.2.1:443 4 200
+  end
+
+  """
+
+type Files = List<(Text, Text)>
+
+const night: Files = [("archive/jan07.txt", archived), ("history.txt", current)]
+
+const letters: Files = [
+  ("a.txt", file_a),
+  ("b.txt", first_line),
+  ("c.txt", file_c),
+  ("d.txt", file_d),
+]
+
+fn with_files(files: Files, scene: fn()) {
+  scenarios.run(main.main, autostart: false, () => {
+    for (name, text) in files { write_file(name, text) }
+    scene()
+    for (name, text) in files { expect read_file(name) == text }
+  })
+}
+
+fn report(arguments: Str) -> Text {
+  result = run_command("report {arguments}")
+  expect result.exit_code == 0 and result.stderr == ""
+  result.stdout
+}
+
+fn refusal(arguments: Str) -> Text {
+  result = run_command("report {arguments}")
+  expect result.exit_code == 2 and result.stdout == ""
+  result.stderr
+}
+
+test "files are merged in order of time, without each one's unfinished end" {
+  with_files(night, () => {
+    expect report("history.txt archive/jan07.txt") == """
+      History report
+      1 in 4 flows is sampled. Totals aren't scaled up, and gaps aren't filled.
+
+      Flows
+      protocol  endpoint          endpoint          packets  bytes
+      tcp       10.0.0.1:49152    192.0.2.1:443          22  10400
+      udp       [2001:db8::3]:53  [fd00::1c]:49179        3    600
+      tcp       10.0.0.2:49153    192.0.2.2:443           1    600
+      udp       10.0.0.1:49152    192.0.2.1:443           2    200
+
+      Interfaces
+      interface  from                      until                     packets  bytes  gaps
+      eth1       2027-01-07T23:59:45.000Z  2027-01-07T23:59:50.300Z        3    600     1
+      eth0       2027-01-07T23:59:45.001Z  2027-01-08T00:00:12.000Z       24  10600     1
+      wan0       2027-01-08T00:00:02.000Z  2027-01-08T00:00:07.000Z        1    600     0
+
+      Gaps on eth1
+      interface  start                     end                       cause
+      eth1       2027-01-07T23:59:50.000Z  2027-01-07T23:59:50.300Z  exited with code 70
+
+      Gaps on eth0
+      interface  start                     end                       cause
+      eth0       2027-01-07T23:59:55.000Z  2027-01-08T00:00:02.001Z  not recorded
+
+      Gaps on wan0
+      none
+
+      """
+  })
+}
+
+test "a window may span two files" {
+  with_files(night, () => {
+    window = "--from 2027-01-07T23:59:50Z --to 2027-01-08T00:00:07Z"
+    expect report("archive/jan07.txt history.txt {window} --top 1") == """
+      History report
+      1 in 4 flows is sampled. Totals aren't scaled up, and gaps aren't filled.
+
+      Flows
+      protocol  endpoint        endpoint       packets  bytes
+      tcp       10.0.0.1:49152  192.0.2.1:443       10   1400
+
+      Interfaces
+      interface  from                      until                     packets  bytes  gaps
+      eth1       2027-01-07T23:59:50.000Z  2027-01-08T00:00:07.000Z        0      0     2
+      eth0       2027-01-07T23:59:50.000Z  2027-01-08T00:00:07.000Z       10   1400     1
+      wan0       2027-01-07T23:59:50.000Z  2027-01-08T00:00:07.000Z        1    600     1
+
+      Gaps on eth1
+      interface  start                     end                       cause
+      eth1       2027-01-07T23:59:50.000Z  2027-01-07T23:59:50.300Z  exited with code 70
+      eth1       2027-01-07T23:59:50.300Z  2027-01-08T00:00:07.000Z  not recorded
+
+      Gaps on eth0
+      interface  start                     end                       cause
+      eth0       2027-01-07T23:59:55.000Z  2027-01-08T00:00:02.001Z  not recorded
+
+      Gaps on wan0
+      interface  start                     end                       cause
+      wan0       2027-01-07T23:59:50.000Z  2027-01-08T00:00:02.000Z  not recorded
+
+      """
+  })
+}
+
+test "it's enough that one file has the interface" {
+  with_files(night, () => {
+    expect report("archive/jan07.txt history.txt --interface wan0") == """
+      History report
+      1 in 4 flows is sampled. Totals aren't scaled up, and gaps aren't filled.
+
+      Flows
+      protocol  endpoint        endpoint       packets  bytes
+      tcp       10.0.0.2:49153  192.0.2.2:443        1    600
+
+      Interfaces
+      interface  from                      until                     packets  bytes  gaps
+      wan0       2027-01-08T00:00:02.000Z  2027-01-08T00:00:07.000Z        1    600     0
+
+      Gaps on wan0
+      none
+
+      """
+  })
+}
+
+test "files that start together are in the order named, and one with nothing adds nothing" {
+  with_files(letters, () => {
+    expect report("a.txt b.txt c.txt d.txt") == """
+      History report
+      1 in 4 flows is sampled. Totals aren't scaled up, and gaps aren't filled.
+
+      Flows
+      protocol  endpoint        endpoint       packets  bytes
+      tcp       10.0.0.2:49153  192.0.2.2:443        2    300
+      tcp       10.0.0.1:49152  192.0.2.1:443        5    300
+
+      Interfaces
+      interface  from                      until                     packets  bytes  gaps
+      eth1       2027-01-07T14:05:00.000Z  2027-01-07T14:05:10.000Z        2    300     0
+      eth0       2027-01-07T14:05:00.000Z  2027-01-07T14:05:10.000Z        5    300     1
+
+      Gaps on eth1
+      none
+
+      Gaps on eth0
+      interface  start                     end                       cause
+      eth0       2027-01-07T14:05:00.000Z  2027-01-07T14:05:01.000Z  exited with code 70
+
+      """
+  })
+}
+
+test "a file with another rate or key is refused, even if it has no slice or gap" {
+  (odd, reason): (Text, Text) = each(
+    (file_a.replace("history 4", "history 10"), "another rate, 10, than d.txt"),
+    (file_a.replace("9f3c0a71", "0b7e55d2"), "another key than d.txt"),
+    (first_line.replace("9f3c0a71", "0b7e55d2"), "another key than d.txt"),
+  )
+
+  with_files(letters + [("odd.txt", odd)], () => {
+    for files in ["d.txt odd.txt", "odd.txt d.txt c.txt"] {
+      expect refusal(files) == "flowsup: the history odd.txt has {reason}\n"
+    }
+  })
+}
+
+test "a malformed line is refused with its own file and number, even outside the window" {
+  (broken, number): (Text, Int) = each(
+    (file_a.replace("1 100", "1 many"), 3),
+    ("", 1),
+    ("{first_line}end\n", 2),
+    ("{first_line}nonsense\n", 2),
+    // Only the last slice is unfinished, and the next file can't end the one before it.
+    (file_c.replace("end\n", "slice eth1 2027-01-07T14:05:10Z 2027-01-07T14:05:15Z\n"), 4),
+  )
+
+  with_files(letters + [("broken.txt", broken)], () => {
+    expect refusal("d.txt broken.txt a.txt --to 2027-01-07T14:05:02Z")
+      == "flowsup: broken.txt: line {number} of the history is malformed\n"
+  })
+}
+
+test "a missing file, an interface that no file has, or no file at all is refused" {
+  with_files(letters, () => {
+    expect refusal("d.txt gone.txt").contains("gone.txt")
+    expect refusal("c.txt d.txt --interface wan0").contains("has no interface wan0")
+    expect refusal("--top 1").contains("FILE")
+  })
+}
