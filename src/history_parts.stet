@@ -1,8 +1,11 @@
 // Decides how several files make one history: whether they belong together, and in what order.
 import ./history { Sampling }
 
-// What a file's first two lines say. `start` is that of its first slice or gap, if it has one.
-pub data Part { file: Text, sampling: Sampling, start: Moment? }
+// This is the same under each of a file's names.
+pub data FileId { device: Int, inode: Int }
+
+// One file of a history. `start` is that of its first slice or gap, if it has one.
+pub data Part { file: Text, id: FileId, sampling: Sampling, start: Moment? }
 
 // `usual` stands for the rest of the files.
 pub data Mismatch { odd: Part, usual: Part }
@@ -30,11 +33,13 @@ pub fn shared_sampling(parts: [Part]) -> Sampling {
   fail Mismatch { odd, usual }
 }
 
-// Returns the positions of the parts that have a slice or a gap, earliest first.
+// Returns the positions of the parts that have a slice or a gap, earliest first. A file that's
+// named again is left out, or its traffic would be counted twice.
 pub fn reading_order(parts: [Part]) -> List<Int> {
-  var starts = List<(Moment, Int)>()
+  var starts = List<(Moment, Int)>(), seen = Set<FileId>()
   for at, part in parts {
-    if part.start is some(start) { starts.push((start, at)) }
+    if part.start is some(start) and not seen.has(part.id) { starts.push((start, at)) }
+    seen.add(part.id)
   }
 
   starts.sorted().map(((_, at)) => at)

@@ -2,15 +2,22 @@ import ./samples { at }
 import ./sampling { Rate }
 
 fn starting_at(times: [Int?]) -> List<Part> {
-  times.map(ms => Part {
-    file: "history",
-    sampling: Sampling { rate: 4, key_word: "k" },
-    start: ms.map(time => at(time)),
-  })
+  var parts = List<Part>()
+  for inode, ms in times {
+    id = FileId { device: 1, inode }
+    parts.push(Part { ..sampled("history", 4, "k"), id, start: ms.map(time => at(time)) })
+  }
+
+  parts
 }
 
 fn sampled(file: Str, rate: Rate, key_word: Str) -> Part {
-  Part { file, sampling: Sampling { rate, key_word }, start: none }
+  Part {
+    file,
+    id: FileId { device: 1, inode: 1 },
+    sampling: Sampling { rate, key_word },
+    start: none,
+  }
 }
 
 fn refusal(parts: [Part]) -> Text {
@@ -25,6 +32,13 @@ test "parts are read in the order that they start, with ties in the order named"
 test "a part with no slice or gap isn't read" {
   expect reading_order(starting_at([none, 20, none, 10])) == [3, 1]
   expect reading_order(starting_at([none])).is_empty()
+}
+
+test "a file that's named twice is read once, in the place of its first name" {
+  parts = starting_at([10, 10])
+  other_name = Part { ..parts[0], file: "link" }
+  other_disk = Part { ..parts[0], id: FileId { ..parts[0].id, device: 2 } }
+  expect reading_order(parts + [other_name, other_disk]) == [0, 1, 3]
 }
 
 test "parts that agree have their rate and key" {

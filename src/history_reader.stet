@@ -2,7 +2,7 @@
 import io
 import ./history
 import ./history_end
-import ./history_parts { Part }
+import ./history_parts { FileId, Part }
 import ./sampling { Rate }
 import ./summary { LineProblem, Query, Summary }
 
@@ -13,7 +13,7 @@ const max_retries = 10
 pub data BadLine { file: Text, number: Int, problem: LineProblem }
 
 // A file without its unfinished end.
-type SavedFile { file: io.File, size: Size }
+type SavedFile { file: io.File, id: FileId, size: Size }
 
 pub fn summarize(paths: [Path], query: Query) -> (Rate, Summary) {
   require not paths.is_empty()
@@ -42,24 +42,22 @@ fn summarize_saved(paths: [Path], query: Query) -> (Rate, Summary) {
 
 fn SavedFile.open(path: Path) -> SavedFile {
   file = io.open(path)
-  if file.stat().kind is not :file | :folder { fail file.error(:not_file) }
+  stat = file.stat()
+  if stat.kind is not :file | :folder { fail file.error(:not_file) }
   size = history_end.saved_size(file)
-  SavedFile { file, size }
+  SavedFile { file, id: FileId { device: stat.device, inode: stat.inode }, size }
 }
 
 fn SavedFile.part(self) -> Part {
   var reader = @file.reader(max_bytes: @size)
   first_line = history_end.next_line(edit reader) else fail @bad_line(1)
   sampling = history.parse_first_line(first_line) else fail @bad_line(1)
-  if reader.fill(1) == 0 { return Part { file: @file.name, sampling, start: none } }
+  part = Part { file: @file.name, id: @id, sampling, start: none }
+  if reader.fill(1) == 0 { return part }
 
   second_line = history_end.next_line(edit reader) else fail @bad_line(2)
   match history.parse_line(second_line) {
-    some(:slice(_, span) | :gap(_, span, _)) => Part {
-      file: @file.name,
-      sampling,
-      start: span.start,
-    }
+    some(:slice(_, span) | :gap(_, span, _)) => Part { ..part, start: span.start }
     else => fail @bad_line(2)
   }
 }

@@ -246,3 +246,10 @@ test "a missing file, an interface that no file has, or no file at all is refuse
     expect refusal("--top 1").contains("FILE")
   })
 }
+
+test "a file that's named twice counts once" {
+  with_files(night, () => {
+    once = report("history.txt archive/jan07.txt")
+    expect report("history.txt archive/jan07.txt history.txt ./archive/jan07.txt") == once
+  })
+}
