@@ -1,4 +1,6 @@
 import system { FakeDisk }
+import ./report
+import ./samples { at }
 import ./timeline { Window }
 
 with Fs, Disk, FileInfo, FileControl = FakeDisk.new()
@@ -68,4 +70,52 @@ test "a file without a whole first line isn't a history" {
 test "a read that finds the file shorter starts again, and counts nothing twice" {
   Disk.size.answer_next(:ok(1000))
   expect counts("{first_line}{slice_of(2)}") == (2, 0)
+}
+
+// With so few times and names, ties and overlaps are common.
+type Ms = Int where 0 <= it <= 6
+type Name = eth0 | eth1
+type Port = Int where 1 <= it <= 3
+data Entry { interface: Name, start: Ms, end: Ms, flow: Port? }  // With no flow, it's a gap.
+data Archive { entries: List<Entry>, is_cut_short: Bool }
+
+fn Entry.text(self) -> Text {
+  rest = "{@interface.name} {at(@start)} {at(@end)}"
+  port = @flow else return "gap {rest} went silent\n"
+  "slice {rest}\ntcp 10.0.0.1:1 10.0.0.2:{port} 1 60\nend\n"
+}
+
+fn Archive.records(self) -> Text { @entries.map(entry => entry.text()).join("") }
+
+fn report_on(paths: [Path], query: Query) -> Text {
+  (rate, summary) = summarize(paths, query)
+  report.render_history(rate, summary, none)
+}
+
+test "several files give the report of one that has their records in the order that they start" (
+  first: Archive,
+  others: List<Archive>,
+  from: Ms?,
+  to: Ms?,
+  only: Name?,
+) {
+  archives = [first] + others
+  var paths = List<Path>()
+  for number, archive in archives {
+    unfinished = if archive.is_cut_short { "{slice_line}{flow_line}tcp" } else { "" }
+    Fs.files["part{number}"] = "{first_line}{archive.records()}{unfinished}".bytes
+    paths.push("./part{number}")
+  }
+
+  var joined: Text = first_line
+  for ms in 0..=6 {
+    for archive in archives {
+      if archive.entries.first()?.start == ms { joined.add(archive.records()) }
+    }
+  }
+
+  Fs.files["joined"] = joined.bytes
+  window = Window { from: from.map(ms => at(ms)), to: to.map(ms => at(ms)) }
+  query = Query { window, interface: only.map(name => copy name.name) }
+  expect report_on(paths, query) == report_on(["joined"], query)
 }

@@ -1,5 +1,7 @@
 // These tests run `flowsup report` on several files. The first ones are the ticket's cases.
-import server/scenarios { read_file, run_command, write_file }
+import io
+import sim
+import server/scenarios { main_host, read_file, run_command, write_file }
 import ./main
 
 with scenarios
@@ -251,5 +253,37 @@ test "a file that's named twice counts once" {
   with_files(night, () => {
     once = report("history.txt archive/jan07.txt")
     expect report("history.txt archive/jan07.txt history.txt ./archive/jan07.txt") == once
+  })
+}
+
+test "whenever a file changes under a report, that shows it as it was or as it is" {
+  earlier = file_a.replace("14:05", "13:05")
+  (before, after, is_replaced): (Text, Text, Bool) = each(
+    (file_a + file_c.trim_prefix(first_line).trim_suffix("end\n"), "end\n", false),
+    (earlier.trim_suffix("end\n"), "end\n", false),
+    (file_a, earlier, true),
+    (file_a, file_a.replace("9f3c0a71", "0b7e55d2").replace("1 100", "9 900"), true),
+  )
+
+  with_files(letters, () => {
+    command = "report d.txt live.txt"
+    write_file("live.txt", before)
+    as_it_was = run_command(command)
+    operation = each(1..=80)
+    (result, change) = sim.pause_at_file_operation(
+      operation,
+      1m,
+      () => run_command(command),
+      _ => {
+        if is_replaced {
+          main_host().run_function(() => io.rename("live.txt", "moved.txt"))
+        }
+
+        write_file("live.txt", if is_replaced { after } else { before + after })
+      },
+    )
+
+    if operation == 80 { expect change is none }  // So no operation was left out.
+    expect result == as_it_was or result == run_command(command)
   })
 }

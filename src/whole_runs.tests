@@ -501,6 +501,33 @@ test "a history can be read during the run, and is exact for the time that it na
   })
 }
 
+test "archives and a history that's being added to make one report, with the time between" {
+  on_machine(() => {
+    first = run_report("--for 1s --history monday")
+    wait(1m)
+    second = run_report("--for 1s --history tuesday")
+    wait(1m)
+    process = start_command(arguments("--history history --save-every 500ms"))
+    wait(600ms)
+    during = history_report("tuesday monday")
+    expect reported_totals(during) == totals_outside_gaps(during)
+    expect reported_totals(during) != sum_of([first, second])
+
+    process.signal(:term)
+    expect process.wait_for_exit(1s) == 0
+    whole = history_report("tuesday monday")
+    expect reported_totals(whole) == sum_of([first, second, process.stdout()])
+    for interface in interfaces {
+      expect gaps_on(whole, interface).map(gap => gap.ends_with("not recorded")) == [true, true]
+    }
+
+    cuts = rows_of(whole, "Gaps on eth0").map(gap => gap[2])
+    parts = ["--to {cuts[0]}", "--from {cuts[0]} --to {cuts[1]}", "--from {cuts[1]}"]
+    expect sum_of(parts.map(part => history_report("tuesday monday {part}")))
+      == reported_totals(whole)
+  })
+}
+
 test "a history makes up for failed saves, and the exit code says if the last one failed" {
   on_machine(() => {
     process = start_command(arguments("--for 3s --history history --save-every 500ms"))
