@@ -113,7 +113,42 @@ def a_large_history_slows_no_run_and_fills_no_memory():
     assert bytes_read < 3_000_000, bytes_read
 
 
+def a_year_of_files_needs_little_memory_and_few_descriptors():
+    output("run eth0 --history today --for 1ms")
+    first_line = Path("today").read_text().splitlines()[0]
+    Path("archive").mkdir()
+    days = [f"{datetime(2020, 1, 1) + timedelta(days=n):%Y-%m-%d}" for n in range(366)]
+    for n, day in enumerate(days):
+        with open(f"archive/{day}", "w") as file:
+            print(first_line, file=file)
+            print(f"slice eth0 {day}T00:00:02.000Z {day}T23:59:59.000Z", file=file)
+            file.writelines(f"tcp 10.0.0.1:{n} 192.0.2.1:{port} 1 60\n" for port in range(8000))
+            print("end", file=file)
+
+    os.symlink(days[100], "archive/symbolic")
+    os.link(f"archive/{days[101]}", "archive/hard")
+    files = sorted(Path("archive").iterdir(), reverse=True)
+    assert sum(file.stat().st_size for file in files) > 100_000_000
+    window = ["--from", f"{days[100]}T00:00:02Z", "--to", f"{days[101]}T23:59:59Z"]
+    with running("--history today --save-every 10ms"):
+        wait_for_slices(Path("today"), 4)
+        with subprocess.Popen(
+            [PROGRAM, "report", *files, "today", *window, "--interface", "eth0"],
+            stdout=subprocess.PIPE,
+            text=True,
+            preexec_fn=lambda: resource.setrlimit(resource.RLIMIT_NOFILE, (64, 64)),
+        ) as process:
+            report = process.stdout.read()
+            _, status, usage = os.wait4(process.pid, 0)
+
+    assert status == 0 and usage.ru_maxrss < 50_000, f"{usage.ru_maxrss} KB"
+    assert sum(totals(report).values()) == 2 * 8000 * 61
+    gaps = report.split("\nGaps on eth0\n")[1].splitlines()[1:]
+    assert gaps == [f"eth0       {days[100]}T23:59:59.000Z  {days[101]}T00:00:02.000Z  not recorded"]
+
+
 a_killed_run_frees_its_history_and_loses_nothing_that_was_saved()
 a_save_that_stops_partway_is_made_up_for(recovers=True)
 a_save_that_stops_partway_is_made_up_for(recovers=False)
 a_large_history_slows_no_run_and_fills_no_memory()
+a_year_of_files_needs_little_memory_and_few_descriptors()
