@@ -24,6 +24,11 @@ pub Mismatch is Shown {
 pub fn shared_sampling(parts: [Part]) -> Sampling {
   require not parts.is_empty()
 
+  claim fails == any part in parts { part.sampling != parts[0].sampling }
+  claim if succeeds {
+    every part in parts { part.sampling == result }
+  }
+
   first = parts[0].sampling
   if parts.all(part => part.sampling == first) { return first }
 
@@ -36,11 +41,52 @@ pub fn shared_sampling(parts: [Part]) -> Sampling {
 // Returns the positions of the parts that have a slice or a gap, earliest first. A file that's
 // named again is left out, or its traffic would be counted twice.
 pub fn reading_order(parts: [Part]) -> List<Int> {
+  // It has just the parts that have a start, each under its first name.
+  claim every at in result { 0 <= at < parts.size }
+  claim every at in 0..parts.size {
+    result.has(at) == (parts[at].start is not none and is_first_name(parts, at))
+  }
+
+  claim every i in 0..result.size, j in i + 1..result.size {
+    comes_before(parts, result[i], result[j])
+  }
+
+  // No file is counted twice.
+  claim every i in 0..result.size, j in i + 1..result.size {
+    parts[result[i]].id != parts[result[j]].id
+  }
+
   var starts = List<(Moment, Int)>(), seen = Set<FileId>()
   for at, part in parts {
+    invariant every id: FileId {
+      seen.has(id) == any done in 0..at { parts[done].id == id }
+    }
+
+    invariant every (start, done) in starts {
+      0 <= done < at and parts[done].start == start and is_first_name(parts, done)
+    }
+
+    invariant every done in 0..at {
+      if parts[done].start is some(start) and is_first_name(parts, done) {
+        starts.has((start, done))
+      }
+    }
+
+    invariant every i in 0..starts.size, j in i + 1..starts.size { starts[i].1 < starts[j].1 }
+
     if part.start is some(start) and not seen.has(part.id) { starts.push((start, at)) }
     seen.add(part.id)
   }
 
   starts.sorted().map(((_, at)) => at)
+}
+
+spec fn is_first_name(parts: [Part], at: Int) -> Bool {
+  every other in 0..at { parts[other].id != parts[at].id }
+}
+
+spec fn comes_before(parts: [Part], a: Int, b: Int) -> Bool {
+  parts[a].start is some(first)
+    and parts[b].start is some(second)
+    and (first < second or (first == second and a < b))
 }

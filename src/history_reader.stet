@@ -27,6 +27,13 @@ pub fn summarize(paths: [Path], query: Query) -> (Rate, Summary) {
 
 // Each file is opened twice, because there may be more of them than can be open at once.
 fn summarize_saved(paths: [Path], query: Query) -> (Rate, Summary) {
+  // Even if a file was replaced meanwhile, none is counted that has another rate or key.
+  claim before SavedFile.add_to(counted, _) {
+    last history_parts.shared_sampling returned agreed
+      and last SavedFile.part(counted) returned part
+      and part.sampling == agreed
+  }
+
   parts = paths.map(path => SavedFile.open(path).part())
   sampling = history_parts.shared_sampling(parts)
   var summary = Summary.new(query)
