@@ -64,3 +64,59 @@ Each of these was seen, and is allowed by README.md or NOTES.md, but could hurt 
 7. **A file that's damaged at its end loses its last slice without a word.** With its last `end`
    changed to `enD`, or cut short as by a failed copy, the report exits with 0. That time only shows
    as a gap if a later file or `--to` follows it.
+
+## 2027-01-07, second review, at ec6f790
+One small bug, which loses no data and gives no wrong total. The code is the same as in the review
+above, so its two bugs are still open. This one looked where that didn't.
+
+### What was tried
+- Jumps of the clock under real processes, by a tracer that shifted the time that they read. There
+  were 90 runs with three jumps each, of a second to a year either way, about half with crashes. The
+  history had each run's totals and gaps, no skipped time was in a slice, and windows added up.
+- About 400 real runs in which one or a few system calls were made to fail: writes, syncs, cuts,
+  renames, locks, reads and starts of children. Each that exited with 0 had saved everything, and
+  none lost what was there before. Of 1,000 reports with such faults, none printed a wrong answer.
+- `report` on 20,000 histories, most of them damaged, against the build from before it took several
+  files. Both printed the same, and neither panicked. A run was then started on 2,500 of them, and
+  either carried the file on or left it as it was.
+- 2,000 interfaces, 200 busy ones, a save every microsecond, and 100 s on the most flows with both
+  files. None had a gap.
+- Odd interface names, file names and keys, and a 1 GB file that isn't a history. A program that's
+  replaced during a run, and a working folder that's renamed or removed.
+- A terminal that hangs up or is stopped by Ctrl-S, nohup, repeated Ctrl-C, SIGTERM to every process,
+  a pause of 150 s, and very few open files.
+- Not tried: a real power cut, a change to the box's own clock, or a user other than root.
+
+### Bugs
+**1. While saves fail, memory grows with every crash.** With `FLOWSUP_KEY` set:
+
+    tmp/main run eth0 --for 130s --history h.txt --flows 20000 --packets 100000 --rate 1 \
+      --crash-every 1s &
+    sleep 1; mv h.txt away.txt
+    for i in 1 2 3 4; do sleep 30; grep VmRSS /proc/$!/status; done
+    mv away.txt h.txt
+
+Memory should stay level, since NOTES.md says that "while saves fail, slices grow longer and not more
+numerous, so memory doesn't grow with the wait". It was 81, 144, 202 and 267 MB, or about 2 MB more
+for each crash. It stayed under 30 MB without the move, and at about 10 MB without the crashes. Once
+the file was back, everything was saved and the totals were right. It would take a child that keeps
+crashing for hours on a full disk to run out of memory. NOTES.md also says that a gap ends a slice, so
+the owner may prefer to narrow the rule.
+
+### For the owner to decide
+Each of these was seen, and README.md or NOTES.md allows it or leaves it open.
+
+1. **An interface that never came up can be missing from a history altogether.** Under
+   `ulimit -n 18`, `run a b c --history h.txt` couldn't start c's child, and was killed after 3 s.
+   `report` with `--from` and `--to` around the run had no row and no gap for c, and exited with 0.
+   `--interface c` was refused. Only the log had that gap. Should an open gap be saved sooner?
+2. **Any amount of zeros at the end of a file counts as an unfinished save.** With all but the first
+   2 MB of a 107 MB history zeroed, as by a failed copy, `report` showed 3 of its 130 seconds and
+   exited with 0. The next run cut the file to 2 MB without a word. No power cut loses that much, and
+   NOTES.md calls zeros before the last MiB malformed, but it also says that a last slice with no `end`
+   is unfinished whatever follows. Should so long an end be refused?
+3. **A run adds to a history that can't be reported on.** After `cat a.txt b.txt > h.txt`, a run with
+   `--history h.txt` exited with 0, and `report h.txt` refused the second file's first line. An
+   operator would only learn of it at the first report.
+4. **A repeated option keeps its last value without a word.** `--interface a --interface b` reported
+   on b alone, with exit 0, so its totals aren't those of both. Should that be refused?
