@@ -1,6 +1,12 @@
 // These tests give `flowsup run` a history as its report file, on a simulated machine.
-import server/scenarios { read_file, run_command, write_file }
+import file_details
+import io
+import sim
+import server/scenarios {
+  main_host, read_file, read_file_bytes, remove_file, run_command, start_command, wait, write_file,
+}
 import ./main
+import ./samples { rows_of, test_key_hex }
 
 with scenarios
 
@@ -23,5 +29,108 @@ test "a history that's given as the report file is refused" {
     expect read_file("h.txt") == saved
     expect result.exit_code == 2 and result.stdout == "" and Exec.calls.is_empty()
     expect result.stderr == "flowsup: the report can't be saved: the file h.txt is a history\n"
+  })
+}
+
+fn history_run(file: Str) -> Text {
+  "FLOWSUP_KEY={test_key_hex} run eth0 --rate 1 --flows 1 --packets 100 --history {file}"
+}
+
+// Returns true if the history has just the flows of this final report.
+fn is_kept(file: Str, final_report: Str) -> Bool {
+  result = run_command("report {file}")
+  result.exit_code == 0 and rows_of(result.stdout, "Flows") == rows_of(final_report, "Flows")
+}
+
+type Name = own | symbolic_link | hard_link
+type OwnHistory = without | new | same_file
+
+test "whatever follows a history's opening, and under any name, every file stays as it was" (
+  rest: List<u8>,
+  name: Name,
+  own: OwnHistory,
+) {
+  on_machine(() => {
+    contents = concat(["flowsup history ", rest])
+    write_file(if name is :own { "report" } else { "history" }, contents)
+    main_host().run_function(() => match name {
+      :own => {}
+      :symbolic_link => file_details.make_symlink("history", "report")
+      :hard_link => file_details.make_hard_link("history", "report")
+    })
+
+    command: Text = match own {
+      :without => "run eth0"
+      :new => history_run("new")
+      :same_file => history_run("report")
+    }
+
+    result = run_command("{command} --report report --for 1ms")
+    expect read_file_bytes("report") == contents and read_file("new") is none
+    expect result.exit_code == 2 and result.stdout == "" and result.stderr.contains("is a history")
+  })
+}
+
+test "any other file is replaced, even if it begins like a history" {
+  on_machine(() => {
+    write_file("report", each("", "flowsup history", "flowsup history\n", " {saved}", "notes\n"))
+    result = run_command("run eth0 --report report --for 1ms")
+    expect result.exit_code == 0 and read_file("report") == result.stdout
+  })
+}
+
+test "a history that takes the report's place during a run is kept, and capture goes on" {
+  on_machine(() => {
+    process = start_command("run eth0 --report report --for 2s --save-every {each(500ms, 1h)}")
+    wait(700ms)
+    write_file("moved", saved)
+    main_host().run_function(() => io.rename("moved", "report"))
+    wait(600ms)
+    expect read_file("report") == saved
+    is_removed = each(false, true)
+    if is_removed { remove_file("report") }
+
+    expect process.wait_for_exit(5s) == if is_removed { 0 } else { 1 }
+    expect read_file("report") == if is_removed { process.stdout() } else { saved }
+    expect process.stdout().ends_with("Gaps on eth0\nnone\n")
+    expect is_removed or process.stderr().contains("is a history")
+  })
+}
+
+test "a history that another run is adding to is refused, and that run goes on" {
+  on_machine(() => {
+    process = start_command("{history_run("history")} --for 2s --save-every 300ms")
+    wait(1s)
+    expect run_command("run eth1 --report history --for 1ms").exit_code == 2
+    expect process.wait_for_exit(5s) == 0 and is_kept("history", process.stdout())
+  })
+}
+
+type Unused = missing | empty | link_to_missing
+
+test "however two runs meet on an unused file, a history that one of them saved is kept" {
+  set_time_limit(120s)
+  on_machine(() => {
+    match each(Unused.all) {
+      :missing => {}
+      :empty => write_file("file", "")
+      :link_to_missing => main_host().run_function(() => file_details.make_symlink("far", "file"))
+    }
+
+    commands: List<Text> = ["{history_run("file")} --for 50ms", "run eth1 --report file --for 1ms"]
+    paused = each(0, 1)
+    operation = each(1..=60)
+    (first, second) = sim.pause_at_file_operation(
+      operation,
+      1m,
+      () => run_command(commands[paused]),
+      _ => run_command(commands[1 - paused]),
+    )
+
+    if operation == 60 { expect second is none }  // So no operation was left out.
+    other = second else return
+    (keeper, reporter) = if paused == 0 { (first, other) } else { (other, first) }
+    expect (keeper.exit_code, reporter.exit_code) is (0, 2) | (2, 0)
+    if keeper.exit_code == 0 { expect is_kept("file", keeper.stdout) }
   })
 }
