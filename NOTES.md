@@ -24,6 +24,7 @@
     files has is never reported as captured.
 11. Nothing that was saved in a history ever changes, apart from an unfinished last slice or line.
 12. A report on one file prints just what it did before `report` took several.
+13. A run never replaces a history with its report.
 
 ## Other rules
 - A flow is a protocol and two endpoints. Only the endpoints are hashed, so TCP and UDP between the
@@ -62,6 +63,8 @@
 - An interface's name is one word, and can't be given twice.
 - A report file that can't be written at the start is refused. If a later save fails, that's logged,
   and capture and restarts go on.
+- Each save of the report looks at the file first, and fails if it's a history or can't be read. A
+  file that's empty or cut short in a history's first line counts as a history while it's locked.
 - A log that keeps up gets every line, in order, also in a file that's shared with the report. Lines
   that are still waiting 0.3 s after the run ends may come after the report, but never inside it.
 - A stuck log delays the exit by at most a second, and doesn't change the exit code.
@@ -86,7 +89,8 @@
   with a whole slice or gap. An unfinished first line is dropped like any other.
 - A history that was already started is only refused as unwritable if it can't be opened and locked. If
   its disk is full, the run goes on, and its saves fail.
-- If FILE is a link to a missing file, a refused run may leave that file there, empty.
+- If the history or the report file is a link to a missing file, a refused run may leave that file
+  there, empty.
 - `report` checks every line, whatever the window or the interface. A line over 1 MiB is malformed,
   and so is one that takes a figure or a total to 2^127.
 - `report` needs regular files, so it refuses a pipe. If there's no interface yet, that table says

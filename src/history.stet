@@ -15,6 +15,8 @@ import ./flow { Flow, Header, Protocol }
 import ./ledger { Total }
 import ./sampling { Rate }
 
+pub const opening = "flowsup history "
+
 // Without a limit, a damaged file could fill the memory. An interface's name is an argument, which
 // Linux limits to 128 KiB, so a run's lines are all shorter.
 pub const max_line_bytes = 1 << 20
@@ -44,7 +46,7 @@ pub type Line =
   | end
   | gap(interface: Text, Span, cause: Text)
 
-pub fn Sampling.line(self) -> Text { "flowsup history {@rate} {@key_word}\n" }
+pub fn Sampling.line(self) -> Text { "{opening}{@rate} {@key_word}\n" }
 
 pub fn Record.text(self, interface: Str) -> Text {
   match self {
@@ -68,7 +70,7 @@ pub fn parse_first_line(line: [u8]) -> Sampling? {
 }
 
 pub fn begins_first_line(text: [u8]) -> Bool {
-  "flowsup history ".bytes.starts_with(text)
+  opening.bytes.starts_with(text)
     or ["word", " word"].any(rest => parse_first_line(concat([text, rest])) is not none)
 }
 

@@ -15,6 +15,7 @@ import ./history_writer { Refusal }
 import ./lines { Setup }
 import ./log { Backlog, ErrorStream, QueuedLog, StandardError }
 import ./report
+import ./report_file { IsHistory }
 import ./sampling { Rate, Sampler, SecretKey }
 import ./summary { Query }
 import ./supervisor
@@ -145,6 +146,7 @@ fn supervise(interfaces: List<Text>, given: RunOptions) -> u8 {
   }) catch e {
     return match e {
       Refusal(refusal) => io.report(2, "flowsup: the history can't be kept: {refusal}")
+      IsHistory(reason) => io.report(2, "flowsup: the report can't be saved: {reason}")
       io.Error(reason) => io.report(2, "flowsup: the report can't be saved: {reason}")
     }
   }

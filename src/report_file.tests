@@ -3,7 +3,7 @@ import file_details
 import io
 import sim
 import server/scenarios {
-  main_host, read_file, read_file_bytes, remove_file, run_command, start_command, wait, write_file,
+  main_host, read_file, remove_file, run_command, start_command, wait, write_file,
 }
 import ./main
 import ./samples { rows_of, test_key_hex }
@@ -66,7 +66,8 @@ test "whatever follows a history's opening, and under any name, every file stays
     }
 
     result = run_command("{command} --report report --for 1ms")
-    expect read_file_bytes("report") == contents and read_file("new") is none
+    expect main_host().run_function(() => io.read("report")) == contents
+    expect read_file("new") is none
     expect result.exit_code == 2 and result.stdout == "" and result.stderr.contains("is a history")
   })
 }

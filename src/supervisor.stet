@@ -11,6 +11,7 @@ import ./history_writer { HistoryWriter }
 import ./ledger { Ledger }
 import ./lines { Setup }
 import ./report { Heading, Stage }
+import ./report_file
 import ./sampling { Sampler }
 import ./shard { Shard }
 
@@ -52,7 +53,7 @@ spec fn keeps_gaps(earlier: [Shard], later: [Shard]) -> Bool {
 }
 
 // Captures until the duration is over or a signal arrives, and returns the final report. Fails,
-// before it starts any child, if the report file can't be written or the history is refused.
+// before it starts any child, if the report file or the history is refused.
 pub fn run(options: Options, signals: SignalQueue) -> Outcome {
   // Every child is sent the same key and rate, however often it's restarted.
   claim before send_setup(_, _, setup) { setup.sampler == options.sampler }
@@ -73,6 +74,10 @@ pub fn run(options: Options, signals: SignalQueue) -> Outcome {
   }
 
   claim before io.save(_, saved, _) { last Supervisor.report returned text and saved == text }
+  claim before io.save_new(_, saved, _) { last Supervisor.report returned text and saved == text }
+
+  // Nothing goes around the check that keeps a report from replacing a history.
+  claim never uses io.save except [report_file.save]
 
   // A gap that's still open ends at the present time.
   claim before Supervisor.report(now: time) { last Clock.now returned time }
@@ -99,6 +104,7 @@ pub fn run(options: Options, signals: SignalQueue) -> Outcome {
   claim before Shard.child_ended(now: time) { last Clock.monotonic returned time }
   claim never uses Shard.check_silence except [Supervisor.kill_faulty_children]
 
+  if options.report_file is some(file) { _ = report_file.check(file) }
   writer = open_history(options)
   keeps_history = writer is not none
   started = Clock.now()
@@ -136,7 +142,7 @@ fn open_history(options: Options) -> HistoryWriter? {
 // does the history lose its unfinished end.
 fn Supervisor.make_first_save(edit self) {
   if @options.report_file is some(file) {
-    io.save(file, @report(:interim, Clock.now())) catch e {
+    report_file.save(file, @report(:interim, Clock.now())) catch e {
       if edit @history is some(writer) { writer.give_up() }
       fail e
     }
@@ -350,7 +356,7 @@ fn Supervisor.save_if_due(edit self) {
 // Logs a failure and returns false. Capture goes on, since the next save will have everything.
 fn Supervisor.try_to_save(self, text: Str) -> Bool {
   file = @options.report_file else return true
-  io.save(file, text) catch e {
+  report_file.save(file, text) catch e {
     Log.line("flowsup: the report wasn't saved: {e}")
     return false
   }

@@ -561,7 +561,7 @@ test "a refused run starts no child, and leaves both files as they were" {
       (key, "--history report --report new", "isn't a history"),
       (key, "--history missing/history --report report", "no such file"),
       (key, "--history logs --report report", "folder"),
-      (key, "--rate 2 --history history --report ./history", "also the report file"),
+      (key, "--rate 2 --history history --report ./history", "is a history"),
       (key, "--history new --report ./new", "also the report file"),
       (key, "--rate 2 --history history --report missing/report", "the report can't be saved"),
       (key, "--history new --report missing/report", "the report can't be saved"),
