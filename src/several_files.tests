@@ -256,6 +256,91 @@ test "a file that's named twice counts once" {
   })
 }
 
+const original = """
+  flowsup history 4 9f3c0a71
+  slice eth0 2027-01-07T14:05:00.000Z 2027-01-07T14:05:05.000Z
+  tcp 10.0.0.1:49152 192.0.2.1:443 12 9000
+  end
+  slice eth1 2027-01-07T14:05:00.000Z 2027-01-07T14:05:05.000Z
+  udp [2001:db8::3]:53 [fd00::1c]:49179 3 600
+  end
+  gap eth0 2027-01-07T14:05:05.000Z 2027-01-07T14:05:05.300Z exited with code 70
+  slice eth1 2027-01-07T14:05:05.000Z 2027-01-07T14:05:10.000Z
+  udp [2001:db8::3]:53 [fd00::1c]:49179 2 400
+  end
+  slice eth0 2027-01-07T14:05:05.300Z 2027-01-07T14:05:10.000Z
+  tcp 10.0.0.1:49152 192.0.2.1:443 8 1000
+  end
+
+  """
+
+fn lines_of_original(start: Int, end: Int) -> Text {
+  first_line + original.lines()[start..end].map(line => "{line}\n").join("")
+}
+
+test "a whole, older or trimmed copy is refused, whatever the window or the interface" {
+  (start, end) = each((1, 14), (1, 7), (7, 14))
+  with_files([("history.txt", original), ("copy.txt", lines_of_original(start, end))], () => {
+    for arguments in [
+      "copy.txt history.txt",
+      "history.txt copy.txt",
+      "copy.txt history.txt --interface eth1 --to 2027-01-07T14:05:05Z",
+    ] {
+      message = refusal(arguments)
+      expect message.contains("copy.txt") and message.contains("history.txt")
+    }
+  })
+}
+
+test "files that overlap in another way are reported, as is a copy of an unfinished slice" {
+  a = """
+    flowsup history 4 9f3c0a71
+    slice eth0 2027-01-07T14:05:00.000Z 2027-01-07T14:05:05.000Z
+    tcp 10.0.0.1:49152 192.0.2.1:443 12 9000
+    end
+    slice eth0 2027-01-07T14:05:05.000Z 2027-01-07T14:05:10.000Z
+    tcp 10.0.0.1:49152 192.0.2.1:443 8 1000
+    end
+
+    """
+
+  b = """
+    flowsup history 4 9f3c0a71
+    slice eth1 2027-01-07T14:05:05.000Z 2027-01-07T14:05:10.000Z
+    udp [2001:db8::3]:53 [fd00::1c]:49179 2 400
+    end
+    slice eth0 2027-01-07T14:05:05.000Z 2027-01-07T14:05:09.000Z
+    tcp 10.0.0.1:49152 192.0.2.1:443 1 60
+    end
+
+    """
+
+  with_files([("a.txt", a), ("b.txt", b), ("cut.txt", lines_of_original(1, 3))], () => {
+    expect report("a.txt b.txt a.txt cut.txt") == """
+      History report
+      1 in 4 flows is sampled. Totals aren't scaled up, and gaps aren't filled.
+
+      Flows
+      protocol  endpoint          endpoint          packets  bytes
+      tcp       10.0.0.1:49152    192.0.2.1:443          21  10060
+      udp       [2001:db8::3]:53  [fd00::1c]:49179        2    400
+
+      Interfaces
+      interface  from                      until                     packets  bytes  gaps
+      eth0       2027-01-07T14:05:00.000Z  2027-01-07T14:05:10.000Z       21  10060     1
+      eth1       2027-01-07T14:05:05.000Z  2027-01-07T14:05:10.000Z        2    400     0
+
+      Gaps on eth0
+      interface  start                     end                       cause
+      eth0       2027-01-07T14:05:10.000Z  2027-01-07T14:05:05.000Z  not recorded
+
+      Gaps on eth1
+      none
+
+      """
+  })
+}
+
 test "whenever a file changes under a report, that shows it as it was or as it is" {
   earlier = file_a.replace("14:05", "13:05")
   (before, after, is_replaced): (Text, Text, Bool) = each(
