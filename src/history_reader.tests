@@ -92,14 +92,8 @@ fn report_on(paths: [Path], query: Query) -> Text {
   report.render_history(rate, summary, none)
 }
 
-test "several files give the report of one that has their records in the order that they start" (
-  first: Archive,
-  others: List<Archive>,
-  from: Ms?,
-  to: Ms?,
-  only: Name?,
-) {
-  archives = [first] + others
+// Returns the files' paths. Each file's name ends with its position.
+fn save_all(archives: [Archive]) -> List<Path> {
   var paths = List<Path>()
   for number, archive in archives {
     unfinished = if archive.is_cut_short { "{slice_line}{flow_line}tcp" } else { "" }
@@ -107,15 +101,75 @@ test "several files give the report of one that has their records in the order t
     paths.push("./part{number}")
   }
 
+  paths
+}
+
+fn query_of(from: Ms?, to: Ms?, only: Name?) -> Query {
+  window = Window { from: from.map(ms => at(ms)), to: to.map(ms => at(ms)) }
+  Query { window, interface: only.map(name => copy name.name) }
+}
+
+fn refusal(paths: [Path], query: Query) -> Text? {
+  _ = summarize(paths, query) catch e { return "{e}" }
+  none
+}
+
+// Returns each pair of files of which the second has the first one's first slice or gap.
+fn copies_among(archives: [Archive]) -> List<(Int, Int)> {
+  var pairs = List<(Int, Int)>()
+  for one, archive in archives {
+    first = archive.entries.first() else continue
+    for another, other in archives {
+      if one != another and other.entries.any(entry => {
+        (entry.interface, entry.start, entry.end) == (first.interface, first.start, first.end)
+      }) {
+        pairs.push((one, another))
+      }
+    }
+  }
+
+  pairs
+}
+
+test "several files give the report of one that has their records in the order that they start" (
+  first: Archive,
+  others: List<Archive>,
+  from: Ms?,
+  to: Ms?,
+  only: Name?,
+) {
+  query = query_of(from, to, only)
+
+  // While there's a copy, the refusal names such a pair, and the operator leaves one of them out.
+  var kept = [first] + others
+  while copies_among(kept) is [(one, _), ..] {
+    message = refusal(save_all(kept), query) else panic("a copy was counted")
+    named = message.words().filter_map(word => word.trim_chars("\"").cut_text("part").1?.to_int())
+    expect copies_among(kept).any(pair => Set.of(named) == Set.of([pair.0, pair.1]))
+    _ = kept.remove(one)
+  }
+
   var joined: Text = first_line
   for ms in 0..=6 {
-    for archive in archives {
+    for archive in kept {
       if archive.entries.first()?.start == ms { joined.add(archive.records()) }
     }
   }
 
   Fs.files["joined"] = joined.bytes
-  window = Window { from: from.map(ms => at(ms)), to: to.map(ms => at(ms)) }
-  query = Query { window, interface: only.map(name => copy name.name) }
-  expect report_on(paths, query) == report_on(["joined"], query)
+  expect report_on(save_all(kept), query) == report_on(["joined"], query)
+}
+
+test "whichever of a history's slices and gaps a copy has, it's never counted beside it" (
+  entries: List<(Entry, Bool)>,
+  is_cut_short: Bool,
+  from: Ms?,
+  to: Ms?,
+  only: Name?,
+) {
+  original = Archive { entries: entries.map(entry => entry.0), is_cut_short }
+  copied = Archive { entries: entries.filter(entry => entry.1).map(entry => entry.0), is_cut_short }
+  query = query_of(from, to, only)
+  paths = save_all(each([original, copied], [copied, original]))
+  expect (refusal(paths, query) is none) == copied.entries.is_empty()
 }
