@@ -1,9 +1,6 @@
 # Notes
 
 ## Open questions about the spec
-- **What should `report` do with a file that's given twice?** Nothing may be counted twice, so one
-  file counts once, under however many names or links. A copy is another file, and can't be told from
-  a run whose clock was set back. So it counts again, with a `not recorded` gap that runs backward.
 - **Is an empty file "a file with no slice or gap"?** It's taken not to be a history at all. A file
   without a whole first line is refused among others, as it is alone.
 
@@ -25,6 +22,7 @@
 11. Nothing that was saved in a history ever changes, apart from an unfinished last slice or line.
 12. A report on one file prints just what it did before `report` took several.
 13. A run never replaces a history with its report.
+14. A copy of a history, whole or in part, is never counted beside its original.
 
 ## Other rules
 - A flow is a protocol and two endpoints. Only the endpoints are hashed, so TCP and UDP between the
@@ -99,7 +97,9 @@
 - If rates or keys differ, "the rest" are the largest group of files that agree, or of equal groups the
   one that's named first. The refusal names the first file outside that group, and the first in it. A
   file with no slice or gap has to agree too.
-- Files whose times overlap are still taken whole, one after the other.
+- A copy is told by an interface, a start and an end alone. A slice's lines and a gap's cause make no
+  difference, and a slice matches a gap. A copy that's also malformed is refused for the fault that's
+  read first.
 - If a file is cut or replaced under `report`, it starts again, up to ten times, and then refuses. A
   file that had no slice or gap as the report began adds nothing, even if a run has saved one since.
 - `report` may show whole slices from a save that hasn't finished. If a power cut or a failing disk

@@ -1,11 +1,24 @@
 // Decides how several files make one history: whether they belong together, and in what order.
-import ./history { Sampling }
+import ./history { Line, Sampling, Span }
 
 // This is the same under each of a file's names.
 pub data FileId { device: Int, inode: Int }
 
-// One file of a history. `start` is that of its first slice or gap, if it has one.
-pub data Part { file: Text, id: FileId, sampling: Sampling, start: Moment? }
+// A slice or a gap has the same one in a copy of its file.
+pub data RecordId { interface: Text, span: Span }
+
+// Returns none unless the line begins a slice or is a gap.
+pub fn record_id(line: Line) -> RecordId? {
+  match line {
+    :slice(interface, span) | :gap(interface, span, _) => RecordId { interface, span }
+    :flow(_, _) | :end => none
+  }
+}
+
+// One file of a history, and its first slice or gap, if it has one.
+pub data Part { file: Text, id: FileId, sampling: Sampling, first: RecordId? }
+
+fn Part.start(self) -> Moment? { @first.map(record => record.span.start) }
 
 // `usual` stands for the rest of the files.
 pub data Mismatch { odd: Part, usual: Part }
@@ -38,13 +51,44 @@ pub fn shared_sampling(parts: [Part]) -> Sampling {
   fail Mismatch { odd, usual }
 }
 
+// `holder` has the first slice or gap of `file`. Either may be the original.
+pub data Copied { file: Text, holder: Text }
+
+pub Copied is Shown {
+  fn text(self) -> LogLine {
+    "the first slice or gap of {@file} is also in {@holder}, so a copy would be counted twice"
+  }
+}
+
+// The parts, by their first slice or gap. That's enough to find a copy, and takes no more memory
+// for large files.
+pub type Beginnings { by_first: Map<RecordId?, List<Part>>, parts: ProofOnly<List<Part>> }
+  claim every record: RecordId {
+    (@by_first.get(record) else []) == @parts.filter(part => part.first == record)
+  }
+
+pub fn Beginnings.new(parts: [Part]) -> Beginnings {
+  claim result.parts == parts
+
+  Beginnings { by_first: parts.group_by(part => part.first), parts: proof_only(parts) }
+}
+
+// Call this for each slice and gap that `holder` has.
+pub fn Beginnings.refuse_copy(self, holder: Part, record: RecordId) {
+  claim fails == any part in @parts { part.first == record and part.id != holder.id }
+
+  alike = @by_first.get(record) else return
+  other = alike.first_where(part => part.id != holder.id) else return
+  fail Copied { file: other.file, holder: holder.file }
+}
+
 // Returns the positions of the parts that have a slice or a gap, earliest first. A file that's
 // named again is left out, or its traffic would be counted twice.
 pub fn reading_order(parts: [Part]) -> List<Int> {
   // It has just the parts that have a start, each under its first name.
   claim every at in result { 0 <= at < parts.size }
   claim every at in 0..parts.size {
-    result.has(at) == (parts[at].start is not none and is_first_name(parts, at))
+    result.has(at) == (parts[at].start() is not none and is_first_name(parts, at))
   }
 
   claim every i in 0..result.size, j in i + 1..result.size {
@@ -63,18 +107,18 @@ pub fn reading_order(parts: [Part]) -> List<Int> {
     }
 
     invariant every (start, done) in starts {
-      0 <= done < at and parts[done].start == start and is_first_name(parts, done)
+      0 <= done < at and parts[done].start() == start and is_first_name(parts, done)
     }
 
     invariant every done in 0..at {
-      if parts[done].start is some(start) and is_first_name(parts, done) {
+      if parts[done].start() is some(start) and is_first_name(parts, done) {
         starts.has((start, done))
       }
     }
 
     invariant every i in 0..starts.size, j in i + 1..starts.size { starts[i].1 < starts[j].1 }
 
-    if part.start is some(start) and not seen.has(part.id) { starts.push((start, at)) }
+    if part.start() is some(start) and not seen.has(part.id) { starts.push((start, at)) }
     seen.add(part.id)
   }
 
@@ -86,7 +130,7 @@ spec fn is_first_name(parts: [Part], at: Int) -> Bool {
 }
 
 spec fn comes_before(parts: [Part], a: Int, b: Int) -> Bool {
-  parts[a].start is some(first)
-    and parts[b].start is some(second)
+  parts[a].start() is some(first)
+    and parts[b].start() is some(second)
     and (first < second or (first == second and a < b))
 }

@@ -5,7 +5,9 @@ fn starting_at(times: [Int?]) -> List<Part> {
   var parts = List<Part>()
   for inode, ms in times {
     id = FileId { device: 1, inode }
-    parts.push(Part { ..sampled("history", 4, "k"), id, start: ms.map(time => at(time)) })
+    first =
+      ms.map(time => RecordId { interface: "eth0", span: Span { start: at(time), end: at(99) } })
+    parts.push(Part { ..sampled("history", 4, "k"), id, first })
   }
 
   parts
@@ -16,7 +18,7 @@ fn sampled(file: Str, rate: Rate, key_word: Str) -> Part {
     file,
     id: FileId { device: 1, inode: 1 },
     sampling: Sampling { rate, key_word },
-    start: none,
+    first: none,
   }
 }
 

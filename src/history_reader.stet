@@ -2,7 +2,7 @@
 import io
 import ./history
 import ./history_end
-import ./history_parts { FileId, Part }
+import ./history_parts { Beginnings, FileId, Part, RecordId }
 import ./sampling { Rate }
 import ./summary { LineProblem, Query, Summary }
 
@@ -28,19 +28,30 @@ pub fn summarize(paths: [Path], query: Query) -> (Rate, Summary) {
 // Each file is opened twice, because there may be more of them than can be open at once.
 fn summarize_saved(paths: [Path], query: Query) -> (Rate, Summary) {
   // Even if a file was replaced meanwhile, none is counted that has another rate or key.
-  claim before SavedFile.add_to(counted, _) {
+  claim before SavedFile.add_to(counted, _, _, _) {
     last history_parts.shared_sampling returned agreed
       and last SavedFile.part(counted) returned part
       and part.sampling == agreed
   }
 
+  // Each file is searched for the beginnings of all that are read.
+  claim before SavedFile.add_to(counted, _, holder, searched) {
+    last SavedFile.part(counted) returned part
+      and holder == part
+      and last history_parts.reading_order(ordered) returned _
+      and last Beginnings.new(known) returned made
+      and known == ordered
+      and identical(searched, made)
+  }
+
   parts = paths.map(path => SavedFile.open(path).part())
   sampling = history_parts.shared_sampling(parts)
+  beginnings = Beginnings.new(parts)
   var summary = Summary.new(query)
   for at in history_parts.reading_order(parts) {
     saved = SavedFile.open(paths[at])
     if saved.part() != parts[at] { fail saved.file.error(:busy) }
-    saved.add_to(edit summary)
+    saved.add_to(edit summary, parts[at], beginnings)
   }
 
   summary.finish()
@@ -59,23 +70,33 @@ fn SavedFile.part(self) -> Part {
   var reader = @file.reader(max_bytes: @size)
   first_line = history_end.next_line(edit reader) else fail @bad_line(1)
   sampling = history.parse_first_line(first_line) else fail @bad_line(1)
-  part = Part { file: @file.name, id: @id, sampling, start: none }
+  part = Part { file: @file.name, id: @id, sampling, first: none }
   if reader.fill(1) == 0 { return part }
 
   second_line = history_end.next_line(edit reader) else fail @bad_line(2)
-  match history.parse_line(second_line) {
-    some(:slice(_, span) | :gap(_, span, _)) => Part { ..part, start: span.start }
-    else => fail @bad_line(2)
-  }
+  line = history.parse_line(second_line) else fail @bad_line(2)
+  Part { ..part, first: history_parts.record_id(line) else fail @bad_line(2) }
 }
 
-fn SavedFile.add_to(self, edit summary: Summary) {
+fn SavedFile.add_to(self, edit summary: Summary, part: Part, beginnings: Beginnings) {
+  // No slice or gap is taken until it's known not to be the first of another file.
+  claim before Summary.add(_, line) {
+    if line is :slice(interface, span) | :gap(interface, span, _) {
+      last Beginnings.refuse_copy(searched, holder, record) returned _
+        and identical(searched, beginnings)
+        and holder == part
+        and record == RecordId { interface, span }
+    }
+  }
+
   var reader = @file.reader(max_bytes: @size), number = 2
   _ = history_end.next_line(edit reader)  // `part` has checked the first line.
   {
     while reader.fill(1) > 0 {
-      line = history_end.next_line(edit reader) else fail LineProblem.malformed
-      summary.add(history.parse_line(line) else fail LineProblem.malformed)
+      text = history_end.next_line(edit reader) else fail LineProblem.malformed
+      line = history.parse_line(text) else fail LineProblem.malformed
+      if history_parts.record_id(line) is some(record) { beginnings.refuse_copy(part, record) }
+      summary.add(line)
       number += 1
     }
 

@@ -144,7 +144,8 @@ test "several files give the report of one that has their records in the order t
   var kept = [first] + others
   while copies_among(kept) is [(one, _), ..] {
     message = refusal(save_all(kept), query) else panic("a copy was counted")
-    named = message.words().filter_map(word => word.trim_chars("\"").cut_text("part").1?.to_int())
+    named =
+      message.split_in(ascii_set(" \",")).filter_map(word => word.cut_text("part").1?.to_int())
     expect copies_among(kept).any(pair => Set.of(named) == Set.of([pair.0, pair.1]))
     _ = kept.remove(one)
   }

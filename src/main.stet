@@ -9,7 +9,7 @@ import tasks
 import unix
 import ./capture { CrashInterval, Simulation }
 import ./history
-import ./history_parts { Mismatch }
+import ./history_parts { Copied, Mismatch }
 import ./history_reader { BadLine }
 import ./history_writer { Refusal }
 import ./lines { Setup }
@@ -171,6 +171,7 @@ fn report_on_history(paths: [Path], given: ReportOptions) -> u8 {
         "flowsup: {line.file}: line {line.number} of the history {line.problem.message}",
       )
       Mismatch(mismatch) => io.report(2, "flowsup: {mismatch}")
+      Copied(copied) => io.report(2, "flowsup: {copied}")
       io.Error(reason) => io.report(2, "flowsup: the history can't be read: {reason}")
     }
   }

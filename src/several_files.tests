@@ -227,7 +227,7 @@ test "a file with another rate or key is refused, even if it has no slice or gap
 
 test "a malformed line is refused with its own file and number, even outside the window" {
   (broken, number): (Text, Int) = each(
-    (file_a.replace("1 100", "1 many"), 3),
+    (file_c.replace("2 300", "2 many"), 3),
     ("", 1),
     ("{first_line}end\n", 2),
     ("{first_line}nonsense\n", 2),
