@@ -138,11 +138,15 @@ test "a window that ends after the history ends with a gap, and --top only short
       eth0       2027-01-07T14:05:10.000Z  2027-01-07T14:20:00.000Z  not recorded
       eth0       2027-01-07T14:20:05.000Z  2027-01-07T15:00:00.000Z  not recorded
 
+      Earlier slices, not counted
+      interface  start                     end                       packets  bytes
+      eth0       2027-01-07T14:05:00.001Z  2027-01-07T14:05:05.001Z        9   1600
+
       """
   })
 }
 
-test "a window inside a slice has nothing" {
+test "a window inside a slice counts nothing, and lists that slice" {
   with_history(two_runs, () => {
     expect report("--interface eth0 --from 2027-01-07T14:05:01Z --to 2027-01-07T14:05:04Z") == """
       History report
@@ -157,6 +161,46 @@ test "a window inside a slice has nothing" {
 
       Gaps on eth0
       none
+
+      Earlier slices, not counted
+      interface  start                     end                       packets  bytes
+      eth0       2027-01-07T14:05:00.001Z  2027-01-07T14:05:05.001Z        9   1600
+
+      """
+  })
+}
+
+test "a window in a night of failed saves doesn't look quiet" {
+  history = """
+    flowsup history 4 9f3c0a71
+    slice eth0 2027-01-07T22:00:00.000Z 2027-01-08T05:00:00.000Z
+    tcp 10.0.0.1:49152 192.0.2.1:443 70000 52000000
+    udp [2001:db8::3]:53 [fd00::1c]:49179 900 180000
+    end
+    slice eth0 2027-01-08T05:00:00.000Z 2027-01-08T05:00:05.000Z
+    tcp 10.0.0.1:49152 192.0.2.1:443 12 9000
+    end
+
+    """
+
+  with_history(history, () => {
+    expect report("--from 2027-01-08T01:00:00Z --to 2027-01-08T02:00:00Z") == """
+      History report
+      1 in 4 flows is sampled. Totals aren't scaled up, and gaps aren't filled.
+
+      Flows
+      none
+
+      Interfaces
+      interface  from  until  packets  bytes  gaps
+      eth0       -     -            0      0     0
+
+      Gaps on eth0
+      none
+
+      Earlier slices, not counted
+      interface  start                     end                       packets     bytes
+      eth0       2027-01-07T22:00:00.000Z  2027-01-08T05:00:00.000Z    70900  52180000
 
       """
   })
