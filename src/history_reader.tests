@@ -1,6 +1,7 @@
 import system { FakeDisk }
+import time
 import ./report
-import ./samples { at }
+import ./samples { at, rows_of }
 import ./timeline { Window }
 
 with Fs, Disk, FileInfo, FileControl = FakeDisk.new()
@@ -173,4 +174,34 @@ test "whichever of a history's slices and gaps a copy has, it's never counted be
   query = query_of(from, to, only)
   paths = save_all(each([original, copied], [copied, original]))
   expect (refusal(paths, query) is none) == copied.entries.is_empty()
+}
+
+// Returns true if a row of this table has the interface, and this moment between its two times.
+fn is_listed(printed: Str, title: Str, interface: Str, ms: Ms) -> Bool {
+  printed.contains("\n{title}\n") and rows_of(printed, title).any(row => {
+    times = row[1..3].map(stamp => time.parse(stamp) else panic("{stamp} isn't a time")).sorted()
+    row[0] == interface and times[0] <= at(ms) < times[1]
+  })
+}
+
+test "each moment of a window is in a counted slice, a printed gap or a printed earlier slice" (
+  archive: Archive,
+  a: Ms,
+  b: Ms,
+  only: Name?,
+) {
+  (from, to) = (min(a, b), max(a, b))
+  printed = report_on(save_all([archive]), query_of(from, to, only))
+  for interface in Set.of(archive.entries.map(entry => entry.interface)) {
+    if only is not none and only != interface { continue }
+    counted = archive.entries.filter(entry => {
+      entry.interface == interface and entry.flow is not none and from <= entry.start < to
+    })
+
+    for ms in from..to {
+      expect counted.any(slice => slice.start <= ms < slice.end)
+        or is_listed(printed, "Gaps on {interface.name}", interface.name, ms)
+        or is_listed(printed, "Earlier slices, not counted", interface.name, ms)
+    }
+  }
 }
