@@ -20,9 +20,10 @@
 10. However a run or a save is cut short, nothing is counted twice. Time that none of a history's
     files has is never reported as captured.
 11. Nothing that was saved in a history ever changes, apart from an unfinished last slice or line.
-12. A report on one file prints just what it did before `report` took several.
-13. A run never replaces a history with its report.
-14. A copy of a history, whole or in part, is never counted beside its original.
+12. A run never replaces a history with its report.
+13. A copy of a history, whole or in part, is never counted beside its original.
+14. For each interface reported on, every moment between a given `--from` and `--to` is in a counted
+    slice, a listed gap or a listed earlier slice.
 
 ## Other rules
 - A flow is a protocol and two endpoints. Only the endpoints are hashed, so TCP and UDP between the

@@ -7,7 +7,7 @@ import ./flow { Flow }
 import ./ledger { Ledger, Total }
 import ./sampling { Rate }
 import ./shard { Shard }
-import ./summary { Summary }
+import ./summary { EarlierSlice, Summary }
 import ./timeline { ListedGap }
 
 // This has the rate and not the Sampler, so that the key can't reach a report.
@@ -192,7 +192,13 @@ pub fn render_history(rate: Rate, summary: Summary, top: Int?) -> Text {
     "Gaps on {name}\n" + table_or_none(listed_gap_rows(name, interface.timeline.gaps), [])
   })
 
-  (sections + gap_sections).join("\n")
+  last_sections: List<Text> = if summary.earlier.is_empty() {
+    []
+  } else {
+    ["Earlier slices, not counted\n" + earlier_table(summary.earlier)]
+  }
+
+  (sections + gap_sections + last_sections).join("\n")
 }
 
 fn summary_rows(summary: Summary) -> List<Row> {
@@ -219,6 +225,21 @@ fn listed_gap_rows(interface: Str, gaps: [ListedGap]) -> List<Row> {
   }
 
   rows
+}
+
+fn earlier_table(slices: [EarlierSlice]) -> Text {
+  var rows: List<Row> = [["interface", "start", "end", "packets", "bytes"]]
+  for earlier in slices {
+    rows.push([
+      earlier.slice.interface,
+      stamp(earlier.slice.span.start),
+      stamp(earlier.slice.span.end),
+      "{earlier.total.packets}",
+      "{earlier.total.bytes}",
+    ])
+  }
+
+  unicode.format_table(rows, [:left, :left, :left, :right, :right])
 }
 
 // The first row has the headings.

@@ -18,11 +18,15 @@ pub data SliceLine { interface: Text, span: Span }
 // A flow line, and the slice that it's in.
 pub data Figure { slice: SliceLine, flow: Flow, total: Total }
 
+// A slice that starts before the window and reaches into it, with its whole totals.
+pub data EarlierSlice { slice: SliceLine, total: Total = Total {} }
+
 pub type Summary {
   query: Query,
   open_slice: SliceLine? = none,  // The slice whose `end` hasn't come yet.
   pub readonly totals: Map<Flow, Total> = Map(),
   pub readonly interfaces: Map<Text, InterfaceSummary> = Map(),
+  pub readonly earlier: List<EarlierSlice> = [],
   figures: ProofOnly<List<Figure>> = proof_only([]),  // All of them, in the window or not.
 }
   // Each total is exactly the sum of its flow's lines, in the slices that start in the window.
@@ -31,6 +35,17 @@ pub type Summary {
   }
   claim every flow: Flow {
     (@totals.get(flow) else Total {}).bytes == bytes_in(@figures, @query, flow)
+  }
+
+  // No slice reaches into the window unseen.
+  claim every name, interface in @interfaces {
+    interface.timeline.window == @query.window
+      and interface.timeline.last_end is not none
+      and every span in interface.timeline.slices {
+        if @query.window.from is some(from) and span.start < from < span.end {
+          any row in @earlier { row.slice.interface == name and row.slice.span == span }
+        }
+      }
   }
 
 spec fn is_wanted(figure: Figure, query: Query, flow: Flow) -> Bool {
@@ -79,7 +94,9 @@ pub fn Summary.add(edit self, line: Line) {
   match (@open_slice, line) {
     (none, :slice(interface, span)) => {
       if @query.includes(interface) { @timeline(interface).add_slice(span) }
-      @open_slice = SliceLine { interface, span }
+      slice = SliceLine { interface, span }
+      if @query.lists_as_earlier(slice) { @earlier.push(EarlierSlice { slice }) }
+      @open_slice = slice
     }
     (none, :gap(interface, span, cause)) => {
       if @query.includes(interface) { @timeline(interface).add_gap(span, cause) }
@@ -88,6 +105,8 @@ pub fn Summary.add(edit self, line: Line) {
       if @query.includes(slice.interface) and @query.window.counts(slice.span) {
         add_to(edit @interfaces[slice.interface].total, total)
         add_to(edit @totals.get_or_insert(flow, Total {}), total)
+      } else if @query.lists_as_earlier(slice) {
+        add_to(edit @earlier[@earlier.size - 1].total, total)
       }
 
       @figures = proof_only(@figures + [Figure { slice, flow, total }])
@@ -104,10 +123,25 @@ pub fn Summary.end_file(self) {
 
 // Call this after the last file.
 pub fn Summary.finish(edit self) {
+  // Each moment of a window with both ends is in a counted slice, a gap or an earlier slice.
+  claim every name, interface in @interfaces, time: Moment {
+    if @query.window.from is some(from) and @query.window.to is some(to) and from <= time < to {
+      any span in interface.timeline.slices { from <= span.start <= time < span.end }
+        or timeline.is_in_gap(interface.timeline.gaps, time)
+        or any row in @earlier {
+          row.slice.interface == name and row.slice.span.start <= time < row.slice.span.end
+        }
+    }
+  }
+
   for _, edit interface in @interfaces { interface.timeline.finish() }
 }
 
 fn Query.includes(self, interface: Str) -> Bool { @interface is none or @interface == interface }
+
+fn Query.lists_as_earlier(self, slice: SliceLine) -> Bool {
+  @window.begins_inside(slice.span) and @includes(slice.interface)
+}
 
 fn Summary.timeline(edit self, interface: Str) -> edit Timeline {
   window = @query.window

@@ -74,6 +74,15 @@ test "a summary agrees with the model" (all: List<Entry>, from: Ms?, to: Ms?, on
     == Set.of(flows.map(flow => flow.0))
       .map(port => (flow_to(port), total_of_flows(flows.filter(flow => flow.0 == port))))
 
+  earlier = entries.filter(entry => {
+    entry.kind is :slice(_) and from is some(ms) and entry.start < ms and entry.end > ms
+  })
+
+  expect summary.earlier == earlier.map(entry => EarlierSlice {
+    slice: SliceLine { interface: entry.interface.name, span: span(entry.start, entry.end) },
+    total: total_of_flows(flows_of([entry])),
+  })
+
   expect summary.interfaces.keys()
     == Set.of(entries.map(entry => entry.interface)).map(name => copy name.name)
 
@@ -124,8 +133,8 @@ test "a line that's out of place is malformed, even on an interface that's left 
 }
 
 test "a total that doesn't fit is refused" {
-  var summary = Summary.new(Query { window: Window {} })
-  summary.add(:slice("eth0", span(0, 1)))
+  var summary = Summary.new(Query { window: Window { from: each(none, at(1)) } })
+  summary.add(:slice("eth0", span(0, 2)))
   summary.add(:flow(flow_to(1), Total { packets: i128.max_value(), bytes: i128.max_value() }))
   more = each(Total { packets: 1 }, Total { bytes: 1 })
   expect summary.add(:flow(flow_to(each(1, 2)), more)) fails :too_large

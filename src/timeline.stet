@@ -9,6 +9,11 @@ pub fn Window.counts(self, slice: Span) -> Bool {
     and (@to is none or @to is some(to) and slice.start < to)
 }
 
+// Such a slice isn't counted, though some of its traffic may have passed in the window.
+pub fn Window.begins_inside(self, slice: Span) -> Bool {
+  @from is some(from) and slice.start < from < slice.end
+}
+
 fn Window.lists(self, gap: Span) -> Bool {
   (@from is none or @from is some(from) and from < gap.later())
     and (@to is none or @to is some(to) and gap.earlier() < to)
@@ -19,11 +24,13 @@ pub data ListedGap { span: Span, cause: Text }
 const not_recorded = "not recorded"
 
 pub type Timeline {
-  window: Window,
-  last_end: Moment? = none,           // Where the latest slice or gap ended, in the window or not.
+  pub readonly window: Window,
+  // Where the latest slice or gap ended, in the window or not.
+  pub readonly last_end: Moment? = none,
   pub readonly extent: Span? = none,  // From the earliest time that's shown to the latest.
   pub readonly gaps: List<ListedGap> = [],
-  slices: ProofOnly<List<Span>> = proof_only([]),  // All of them, in the window or not.
+  // All of them, in the window or not.
+  pub readonly slices: ProofOnly<List<Span>> = proof_only([]),
 }
   // Time that the history lacks is never shown as captured.
   claim every time: Moment {
@@ -41,6 +48,13 @@ pub type Timeline {
       }
     }
   }
+
+  // From the window's start, a slice that runs backward is never all that covers a moment.
+  claim every time: Moment {
+    if @window.from is not none and @window.has(time) and @last_end is some(end) and time < end {
+      is_in_slice(@slices, time) or is_in_gap(@gaps, time)
+    }
+  }
   claim if @extent is some(shown) {
     @last_end is not none
       and (if @window.from is some(from) { from <= shown.end })
@@ -52,7 +66,15 @@ pub spec fn Window.has(self, time: Moment) -> Bool {
 }
 
 spec fn is_accounted_for(slices: [Span], gaps: [ListedGap], time: Moment) -> Bool {
-  any slice in slices { is_during(slice, time) } or any gap in gaps { is_during(gap.span, time) }
+  any slice in slices { is_during(slice, time) } or is_in_gap(gaps, time)
+}
+
+pub spec fn is_in_slice(slices: [Span], time: Moment) -> Bool {
+  any slice in slices { slice.start <= time < slice.end }
+}
+
+pub spec fn is_in_gap(gaps: [ListedGap], time: Moment) -> Bool {
+  any gap in gaps { is_during(gap.span, time) }
 }
 
 spec fn is_during(span: Span, time: Moment) -> Bool {
@@ -82,7 +104,7 @@ pub fn Timeline.finish(edit self) {
   // Each moment of a window with both ends is in a slice, or in a gap that's listed.
   claim every time: Moment {
     if @window.from is some(from) and @window.to is some(to) and from <= time < to {
-      @last_end is none or is_accounted_for(@slices, @gaps, time)
+      @last_end is none or is_in_slice(@slices, time) or is_in_gap(@gaps, time)
     }
   }
 
