@@ -546,6 +546,36 @@ test "a history makes up for failed saves, and the exit code says if the last on
   })
 }
 
+test "an interface that never came up is in the history during the run, and after a kill" {
+  on_machine(() => {
+    Exec.register("/proc/self/exe", Script { runnable: false }, ["eth2"])
+    from = time.format_ms(machine_time() - 1s)
+    to = time.format_ms(machine_time() + 1m)
+    process = start_command(arguments("--history history --save-every 500ms"))
+    wait(700ms)
+    if each(false, true) { process.signal(:kill) }
+
+    report = history_report("--from {from} --to {to} {each("", "--interface eth2")}")
+    expect rows_of(report, "Interfaces").has(["eth2", from, to, "0", "0", "2"])
+    down_since = process.stderr().words().get(3)?.trim_suffix(":") else panic("no gap was logged")
+    expect gaps_on(report, "eth2")
+      == ["eth2 {from} {down_since} not recorded", "eth2 {down_since} {to} not recorded"]
+  })
+}
+
+test "a gap that outlasts several saves is listed once, whole, with its own cause" {
+  on_machine(() => {
+    comes_up = each(true, false)
+    for _ in 0..if comes_up { 4 } else { 9 } {
+      Exec.register_once("/proc/self/exe", Script { code: 70 }, ["eth2"])
+    }
+
+    final_report = run_report("--for 2s --history history --save-every 200ms")
+    expect gaps_on(final_report, "eth2").size == 1
+    expect gaps_on(history_report(), "eth2") == gaps_on(final_report, "eth2")
+  })
+}
+
 test "a refused run starts no child, and leaves both files as they were" {
   on_machine(() => {
     history = "flowsup history 2 {test_key.word()}\nslice eth0 2027"
