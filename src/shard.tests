@@ -1,7 +1,10 @@
 import system { FakeLog }
 import ./coverage { Gap }
+import ./history
 import ./ledger { Total }
 import ./samples { at }
+import ./summary { Query, Summary }
+import ./timeline { ListedGap, Window }
 
 with Log = FakeLog.new()
 
@@ -208,6 +211,20 @@ test "a gap's lines are saved in a slice with no length, and the gap once it or 
 
 type Step = ready(u8) | flow(is_repeat: Bool, bytes: u8) | until(u8) | jumped(u8) | crash | save
 
+// A save is left to the caller.
+fn Rig.play(edit self, step: Step) {
+  match step {
+    :ready(ms) => @write("ready {ms}\n")
+    :flow(is_repeat, bytes) => {
+      @write(flow(if is_repeat { 1 } else { @ledger.next_number("eth0") }, bytes))
+    }
+    :until(ms) => @write("until {ms}\n")
+    :jumped(ms) => @write("until {ms} jumped\n")
+    :crash => _ = @restart()
+    :save => {}
+  }
+}
+
 test "whatever a child does and whenever the saves come, the records match the run's own report" (
   steps: List<Step>,
   code: u8,
@@ -215,16 +232,8 @@ test "whatever a child does and whenever the saves come, the records match the r
   var rig = Rig(), records = List<Record>()
   rig.write(each("", "ready 7\n"))
   for step in steps {
-    match step {
-      :ready(ms) => rig.write("ready {ms}\n")
-      :flow(is_repeat, bytes) => {
-        rig.write(flow(if is_repeat { 1 } else { rig.ledger.next_number("eth0") }, bytes))
-      }
-      :until(ms) => rig.write("until {ms}\n")
-      :jumped(ms) => rig.write("until {ms} jumped\n")
-      :crash => _ = rig.restart()
-      :save => records += rig.shard.take_records(none)
-    }
+    rig.play(step)
+    if step is :save { records += rig.shard.take_records(none) }
   }
 
   rig.shard.child_ended(:exited(code % 2), true, rig.now)
@@ -250,4 +259,36 @@ test "whatever a child does and whenever the saves come, the records match the r
   expect time
     == if rig.shard.coverage.state is :down(_) { at(999) } else { rig.shard.coverage.until }
   expect bytes == rig.bytes() and gaps == rig.gaps()
+}
+
+// Returns the gaps that a report on this text would list, or none if it would have no row.
+fn listed_gaps(saved: Str, window: Window) -> List<ListedGap>? {
+  var summary = Summary.new(Query { window })
+  for line in saved.lines() {
+    summary.add(history.parse_line(line) else panic("{line} is malformed"))
+  }
+
+  summary.finish()
+  summary.interfaces.get("eth0").map(interface => copy interface.timeline.gaps)
+}
+
+test "whatever a child does, each save shows all the time down, and each ended gap just once" (
+  steps: List<Step>,
+) {
+  // An earlier run may have ended after this one began, if the clock was set back.
+  var rig = Rig(), saved: Text = each("", "slice eth0 {at(-9)} {at(500)}\nend\n")
+  for step in steps + [:crash, :save] {
+    rig.play(step)
+    if step is not :save { continue }
+    for record in rig.shard.take_records(none) { saved.add(record.text("eth0")) }
+
+    coverage = rig.shard.coverage
+    if coverage.state is :down(_) {
+      gaps = listed_gaps(saved, Window { from: at(-1), to: at(999) }) else panic("there's no row")
+      expect gaps.last()?.span == Span { start: coverage.until, end: at(999) }
+      expect gaps.filter(gap => gap.cause != "not recorded") == coverage.closed_gaps.map(gap => {
+        ListedGap { span: Span { start: gap.start, end: gap.end }, cause: gap.cause.describe() }
+      })
+    }
+  }
 }
