@@ -75,6 +75,8 @@
 - A save adds a slice for each interface that has confirmed anything since the last, and a gap ends a
   slice early. After a small correction of the clock, a slice may end before it starts.
 - Lines that were counted in a gap always get a slice of their own, with no length.
+- An interface isn't down while it waits for its first child or that child's first batch. So if the
+  child hangs then, the interface may have no row until it's given up on, 10 s later.
 - A gap that's open at the end of a run ends at the time of the final report, and its cause doesn't
   say "still down".
 - While saves fail, slices grow longer and not more numerous, so memory doesn't grow with the wait.

@@ -10,6 +10,7 @@ pub type Recorder {
   open: TimeSlice? = none,  // The batches that have been confirmed since the last of those.
   // The lines that have been counted since then.
   pub readonly unconfirmed: Map<Flow, Total> = Map(),
+  has_given_records: Bool = false,  // Whether any save has taken one.
 }
 
 pub type Measure = packets | bytes
@@ -75,6 +76,14 @@ pub fn Recorder.interrupt(edit self, gap_start: Moment) {
 
 pub fn Recorder.add_gap(edit self, gap: Gap) { @finished.push(:gap(gap)) }
 
+// A gap is only saved once it has ended. Until then, a report lists the time after the interface's
+// last record, so this run has to have one. An empty slice with no length shows nothing as
+// captured.
+pub fn Recorder.mark_open_gap(edit self, gap_start: Moment) {
+  if @has_given_records or not @finished.is_empty() { return }
+  @finished.push(:slice(TimeSlice { start: gap_start, end: gap_start, totals: Map() }))
+}
+
 // Returns all that's ready to be saved, and forgets it. Unconfirmed lines wait for the next time.
 pub fn Recorder.take_records(edit self) -> List<Record> {
   claim every flow: Flow, measure: Measure {
@@ -83,6 +92,7 @@ pub fn Recorder.take_records(edit self) -> List<Record> {
   }
 
   @close_slice()
+  if not @finished.is_empty() { @has_given_records = true }
   replace(edit @finished, [])
 }
 

@@ -282,8 +282,11 @@ pub fn Shard.take_records(edit self, run_end: Moment?) -> List<Record> {
   }
 
   edit recorder = @recorder else return []
-  if run_end is some(end) and @coverage.state is :down(cause) {
-    recorder.add_gap(Gap { start: @coverage.until, end, cause })
+  if @coverage.state is :down(cause) {
+    match run_end {
+      some(end) => recorder.add_gap(Gap { start: @coverage.until, end, cause })
+      none => recorder.mark_open_gap(@coverage.until)
+    }
   }
 
   recorder.take_records()
