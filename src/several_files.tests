@@ -228,7 +228,7 @@ test "a file with another rate or key is refused, even if it has no slice or gap
 test "a malformed line is refused with its own file and number, even outside the window" {
   (broken, number): (Text, Int) = each(
     (file_c.replace("2 300", "2 many"), 3),
-    ("", 1),
+    ("notes", 1),
     ("{first_line}end\n", 2),
     ("{first_line}nonsense\n", 2),
     // Only the last slice is unfinished, and the next file can't end the one before it.
@@ -414,6 +414,21 @@ test "earlier slices are listed in file order, even if they're empty, and whatev
       dmz0       2027-01-07T14:05:03.000Z  2027-01-07T14:05:08.000Z       10   7000
 
       """
+  })
+}
+
+const unused: Files = [("empty.txt", ""), ("begun.txt", "flowsup hist")]
+
+test "a file that's empty or cut short in its first line adds nothing beside others" {
+  with_files(unused + [("jan07.txt", original)], () => {
+    expect report("empty.txt jan07.txt begun.txt") == report("jan07.txt")
+  })
+}
+
+test "if all of the files are like that, the first is refused" {
+  with_files(unused, () => {
+    expect refusal("empty.txt begun.txt")
+      == "flowsup: empty.txt: line 1 of the history is malformed\n"
   })
 }
 
