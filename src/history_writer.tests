@@ -138,9 +138,36 @@ test "a file that another program has cut or added to is left alone" {
   expect contents() == before
 }
 
-fn packets_reported() -> i128 {
-  (_, summary) = history_reader.summarize(["history"], Query { window: Window {} })
+fn packets_reported(paths: [Path] = ["history"]) -> i128 {
+  (_, summary) = history_reader.summarize(paths, Query { window: Window {} })
   summary.totals.values().sum(total => total.packets)
+}
+
+type Cut = Int where 0 <= it <= 28
+type Ending = zeros(u8) | other(List<u8>)
+
+test "beside a history, a report passes over just the files that a run would start afresh" (
+  cut: Cut,
+  ending: Ending,
+) {
+  begun = each(copy first_line, "flowsup history 10 0b7e55d2\n").first_bytes(cut).trim_suffix("\n")
+  rest = match ending {
+    :zeros(count) => List.filled(count, u8(0))
+    :other(bytes) => bytes.filter(byte => byte != '\n')
+  }
+
+  Fs.files["history"] = concat([begun, rest])
+  Fs.files["archive"] = "{first_line}{slice_of(3)}".bytes
+  paths: List<Path> = each(["history", "archive"], ["archive", "history"])
+  packets: i128? = some(packets_reported(paths)) catch history_reader.BadLine {
+    file: "history",
+    number: 1,
+    ..,
+  } {
+    none
+  }
+
+  expect packets == if refusal_to_open() is none { some(3) } else { none }
 }
 
 test "a power cut that tears a save anywhere leaves whole slices, and the next run adds to them" {

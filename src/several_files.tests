@@ -437,6 +437,9 @@ test "whenever a file changes under a report, that shows it as it was or as it i
   (before, after, is_replaced): (Text, Text, Bool) = each(
     (file_a + file_c.trim_prefix(first_line).trim_suffix("end\n"), "end\n", false),
     (earlier.trim_suffix("end\n"), "end\n", false),
+    ("", file_a, false),
+    ("flowsup hist", file_a.trim_prefix("flowsup hist"), false),
+    (file_a, "", true),
     (file_a, earlier, true),
     (file_a, file_a.replace("9f3c0a71", "0b7e55d2").replace("1 100", "9 900"), true),
   )
@@ -460,6 +463,7 @@ test "whenever a file changes under a report, that shows it as it was or as it i
     )
 
     if operation == 80 { expect change is none }  // So no operation was left out.
+    expect as_it_was.exit_code == 0
     expect result == as_it_was or result == run_command(command)
   })
 }
