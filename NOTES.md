@@ -1,8 +1,7 @@
 # Notes
 
 ## Open questions about the spec
-- **Is an empty file "a file with no slice or gap"?** It's taken not to be a history at all. A file
-  without a whole first line is refused among others, as it is alone.
+None.
 
 ## Rules that must always hold
 1. A flow is sampled in both directions or in neither, and on every interface or on none.
@@ -99,7 +98,7 @@
 - A refusal names the file at fault on standard error, even if it's the only file.
 - If rates or keys differ, "the rest" are the largest group of files that agree, or of equal groups the
   one that's named first. The refusal names the first file outside that group, and the first in it. A
-  file with no slice or gap has to agree too.
+  file with no slice or gap has to agree too, unless its first line is unfinished.
 - A copy is told by an interface, a start and an end alone. A slice's lines and a gap's cause make no
   difference, and a slice matches a gap. A copy that's also malformed is refused for the fault that's
   read first.

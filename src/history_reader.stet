@@ -12,8 +12,8 @@ const max_retries = 10
 
 pub data BadLine { file: Text, number: Int, problem: LineProblem }
 
-// A file without its unfinished end.
-type SavedFile { file: io.File, id: FileId, size: Size }
+// A file without its unfinished end. It's unused if a run would start a history in it afresh.
+type SavedFile { file: io.File, id: FileId, size: Size, is_unused: Bool }
 
 pub fn summarize(paths: [Path], query: Query) -> (Rate, Summary) {
   require not paths.is_empty()
@@ -44,13 +44,21 @@ fn summarize_saved(paths: [Path], query: Query) -> (Rate, Summary) {
       and identical(searched, made)
   }
 
-  parts = paths.map(path => SavedFile.open(path).part())
+  var used = List<Path>(), parts = List<Part>()
+  for path in paths {
+    saved = SavedFile.open(path)
+    if saved.is_unused { continue }
+    used.push(path)
+    parts.push(saved.part())
+  }
+
+  if parts.is_empty() { fail SavedFile.open(paths[0]).bad_line(1) }
   sampling = history_parts.shared_sampling(parts)
   beginnings = Beginnings.new(parts)
   var summary = Summary.new(query)
   for at in history_parts.reading_order(parts) {
-    saved = SavedFile.open(paths[at])
-    if saved.part() != parts[at] { fail saved.file.error(:busy) }
+    saved = SavedFile.open(used[at])
+    if saved.is_unused or saved.part() != parts[at] { fail saved.file.error(:busy) }
     saved.add_to(edit summary, parts[at], beginnings)
   }
 
@@ -62,8 +70,11 @@ fn SavedFile.open(path: Path) -> SavedFile {
   file = io.open(path)
   stat = file.stat()
   if stat.kind is not :file | :folder { fail file.error(:not_file) }
+
+  // This comes first, or a first line that a run wrote in between would look malformed.
+  is_unused = history_end.has_only_unfinished_first_line(file)
   size = history_end.saved_size(file)
-  SavedFile { file, id: FileId { device: stat.device, inode: stat.inode }, size }
+  SavedFile { file, id: FileId { device: stat.device, inode: stat.inode }, size, is_unused }
 }
 
 fn SavedFile.part(self) -> Part {
