@@ -29,6 +29,12 @@ def output(arguments):
     return subprocess.check_output([PROGRAM, *arguments.split()], text=True)
 
 
+def refusal(arguments):
+    result = subprocess.run([PROGRAM, *arguments.split()], capture_output=True, text=True)
+    assert result.returncode == 2 and result.stdout == "", result
+    return result.stderr
+
+
 def wait_until(condition):
     deadline = time.monotonic() + 20
     while not condition():
@@ -87,6 +93,22 @@ def a_save_that_stops_partway_is_made_up_for(recovers):
     assert totals(output(f"report {history}")) == (totals(final) if recovers else saved)
 
 
+def a_report_never_replaces_a_live_history_under_any_name():
+    with running("--history live --save-every 50ms") as run:
+        wait_for_slices(Path("live"), 2)
+        os.symlink("live", "live-symbolic")
+        os.link("live", "live-hard")
+        for name in ["live", "live-symbolic", "live-hard"]:
+            assert "is a history" in refusal(f"run eth2 --for 1ms --report {name}")
+        run.terminate()
+        final, _ = run.communicate(timeout=20)
+
+    assert run.returncode == 0 and totals(output("report live")) == totals(final)
+
+    # A report file that's a pipe mustn't be read.
+    assert output("run eth0 --for 1ms --report /dev/stdout").startswith("Interim report")
+
+
 def a_large_history_slows_no_run_and_fills_no_memory():
     output("run eth0 --history large --for 1ms")
     first_line = Path("large").read_text().splitlines()[0]
@@ -105,6 +127,11 @@ def a_large_history_slows_no_run_and_fills_no_memory():
         assert sum(totals(process.stdout.read()).values()) == 2 * 150 * 61
         _, status, usage = os.wait4(process.pid, 0)
     assert status == 0 and usage.ru_maxrss < 50_000, f"{usage.ru_maxrss} KB"
+
+    # The copy has just the last slice, so it's only found at the end of the original.
+    Path("trimmed").write_text(f"{first_line}\nslice eth0 {stamps[-2]} {stamps[-1]}\nend\n")
+    message = refusal(f"report trimmed large --to {stamps[1]}")
+    assert "trimmed" in message and "large" in message
 
     size = Path("large").stat().st_size
     with running("--history large --save-every 100ms") as run:
@@ -127,6 +154,7 @@ def a_year_of_files_needs_little_memory_and_few_descriptors():
 
     os.symlink(days[100], "archive/symbolic")
     os.link(f"archive/{days[101]}", "archive/hard")
+    Path("archive/empty").touch()
     files = sorted(Path("archive").iterdir(), reverse=True)
     assert sum(file.stat().st_size for file in files) > 100_000_000
     window = ["--from", f"{days[100]}T00:00:02Z", "--to", f"{days[101]}T23:59:59Z"]
@@ -150,5 +178,6 @@ def a_year_of_files_needs_little_memory_and_few_descriptors():
 a_killed_run_frees_its_history_and_loses_nothing_that_was_saved()
 a_save_that_stops_partway_is_made_up_for(recovers=True)
 a_save_that_stops_partway_is_made_up_for(recovers=False)
+a_report_never_replaces_a_live_history_under_any_name()
 a_large_history_slows_no_run_and_fills_no_memory()
 a_year_of_files_needs_little_memory_and_few_descriptors()
