@@ -1,7 +1,9 @@
 # Notes
 
 ## Open questions about the spec
-None.
+- **Does rule 12 cover a history that another program moves onto the report file during a save?** It's
+  taken not to. A save checks the file and then renames over it, and a `mv` between the two isn't seen.
+  One that comes between saves is kept, as is a history that another run starts there at any moment.
 
 ## Rules that must always hold
 1. A flow is sampled in both directions or in neither, and on every interface or on none.
@@ -18,7 +20,7 @@ None.
    totals of its runs, if each saved to the end.
 10. However a run or a save is cut short, nothing is counted twice. Time that none of a history's
     files has is never reported as captured.
-11. Nothing that was saved in a history ever changes, apart from an unfinished last slice or line.
+11. A run never changes what was saved in a history, apart from dropping an end that looks unfinished.
 12. A run never replaces a history with its report.
 13. A copy of a history, whole or in part, is never counted beside its original.
 14. For each interface reported on, every moment between a given `--from` and `--to` is in a counted
@@ -78,13 +80,16 @@ None.
   child hangs then, the interface may have no row until it's given up on, 10 s later.
 - A gap that's open at the end of a run ends at the time of the final report, and its cause doesn't
   say "still down".
-- While saves fail, slices grow longer and not more numerous, so memory doesn't grow with the wait.
-- A last slice with no `end` is unfinished, whatever follows its first line.
+- While saves fail, slices grow longer, and only a gap begins another. So memory grows with each gap,
+  and not otherwise with the wait.
+- A last slice with no `end` is unfinished, whatever follows its first line. So is a last line with no
+  newline, however long it is.
 - A power cut can lose the middle of a save and keep its end, so a run syncs at least once a MiB. Zeros
   at the end of a 512-byte sector in a file's last MiB count as an unfinished save, with the slice or
-  line that they're in and all after it. Anywhere else, zeros make a line malformed.
-- A run doesn't follow a history that's moved. While FILE is moved, replaced or changed by another
-  program, each save fails.
+  line that they're in and all after it. Other zeros make a line malformed, unless they're in an
+  unfinished last slice or line.
+- A run doesn't follow a history that's moved. While FILE is moved or replaced, or another program has
+  changed its size, each save fails. A change that keeps the size isn't noticed.
 - A run only checks a history's first line and its end. It's refused if what it would keep doesn't end
   with a whole slice or gap. An unfinished first line is dropped like any other.
 - A history that was already started is only refused as unwritable if it can't be opened and locked. If
@@ -95,10 +100,10 @@ None.
   and so is one that takes a figure or a total to 2^127.
 - `report` needs regular files, so it refuses a pipe. If there's no interface yet, that table says
   `none`. If it can't print, it exits with 1.
-- A refusal names the file at fault on standard error, even if it's the only file.
-- If rates or keys differ, "the rest" are the largest group of files that agree, or of equal groups the
-  one that's named first. The refusal names the first file outside that group, and the first in it. A
-  file with no slice or gap has to agree too, unless its first line is unfinished.
+- A refusal names a file on standard error, even if it's the only one.
+- If rates or keys differ, "the rest" are the largest group of names whose files agree, or of equal
+  groups the one that's named first. The refusal names the first file outside that group, and the first
+  in it. A file with no slice or gap has to agree too, unless its first line is unfinished.
 - A copy is told by an interface, a start and an end alone. A slice's lines and a gap's cause make no
   difference, and a slice matches a gap. A copy that's also malformed is refused for the fault that's
   read first.
