@@ -3,7 +3,7 @@ import ./samples { at, tcp }
 
 const times = "1970-01-01T00:00:01.000Z 1970-01-01T00:00:02.500Z"
 
-test "slices and gaps are written as the ticket shows" {
+test "slices and gaps are written in the history's format" {
   flow = tcp("192.0.2.1:443", "10.0.0.1:49152").flow()
   totals = Map.of_pairs([(flow, Total { packets: 12, bytes: 9000 })])
   slice = TimeSlice { start: at(1000), end: at(2500), totals }

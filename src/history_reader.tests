@@ -1,17 +1,13 @@
 import system { FakeDisk }
 import time
+import ./history_samples {
+  Ms, Name, Port, first_line, flow_line, gap_line, query_of, slice_line, slice_of,
+}
 import ./report
 import ./samples { at, rows_of }
 import ./timeline { Window }
 
 with Fs, Disk, FileInfo, FileControl = FakeDisk.new()
-
-const first_line = "flowsup history 4 k\n"
-const slice_line = "slice eth0 1970-01-01T00:00:01.000Z 1970-01-01T00:00:02.000Z\n"
-const flow_line = "tcp 10.0.0.1:1 10.0.0.2:2 1 60\n"
-const gap_line = "gap eth0 1970-01-01T00:00:02.000Z 1970-01-01T00:00:01.000Z the clock jumped\n"
-
-fn slice_of(packets: Int) -> Text { "{slice_line}{flow_line.repeat(packets)}end\n" }
 
 // Returns how many packets and gaps the history has.
 fn counts(contents: [u8]) -> (i128, Int) {
@@ -73,10 +69,6 @@ test "a read that finds the file shorter starts again, and counts nothing twice"
   expect counts("{first_line}{slice_of(2)}") == (2, 0)
 }
 
-// With so few times and names, ties and overlaps are common.
-type Ms = Int where 0 <= it <= 6
-type Name = eth0 | eth1
-type Port = Int where 1 <= it <= 3
 data Entry { interface: Name, start: Ms, end: Ms, flow: Port? }  // With no flow, it's a gap.
 data Archive { entries: List<Entry>, is_cut_short: Bool }
 
@@ -103,11 +95,6 @@ fn save_all(archives: [Archive]) -> List<Path> {
   }
 
   paths
-}
-
-fn query_of(from: Ms?, to: Ms?, only: Name?) -> Query {
-  window = Window { from: from.map(ms => at(ms)), to: to.map(ms => at(ms)) }
-  Query { window, interface: only.map(name => copy name.name) }
 }
 
 fn refusal(paths: [Path], query: Query) -> Text? {

@@ -1,6 +1,6 @@
-// These tests run `flowsup report` on a simulated machine. Most are the ticket's cases.
-import server/scenarios { CommandResult, read_file, run_command, write_file }
-import ./main
+// These tests run `flowsup report` on one file, on a simulated machine.
+import server/scenarios
+import ./machine { refusal, report, with_files }
 import ./samples { rows_of }
 
 with scenarios
@@ -32,29 +32,9 @@ const two_runs = """
   tcp 10.0.0.1:49152 192.0.2.1:443 5 50
   """
 
-fn with_history(text: Str, scene: fn()) {
-  scenarios.run(main.main, autostart: false, () => {
-    write_file("history.txt", text)
-    scene()
-    expect read_file("history.txt") == text
-  })
-}
-
-fn report(options: Str) -> Text {
-  result = run_command("report history.txt {options}")
-  expect result.exit_code == 0 and result.stderr == ""
-  result.stdout
-}
-
-fn refusal(arguments: Str) -> Text {
-  result = run_command("report {arguments}")
-  expect result.exit_code == 2 and result.stdout == ""
-  result.stderr
-}
-
 test "the whole history leaves out the unfinished slice, and shows the time between runs" {
-  with_history(two_runs, () => {
-    expect report("") == """
+  with_files([("history.txt", two_runs)], () => {
+    expect report("history.txt") == """
       History report
       1 in 4 flows is sampled. Totals aren't scaled up, and gaps aren't filled.
 
@@ -84,8 +64,8 @@ test "the whole history leaves out the unfinished slice, and shows the time betw
 }
 
 test "a window that starts before the history begins with a gap" {
-  with_history(two_runs, () => {
-    expect report("--from 2027-01-07T14:00:00Z --to 2027-01-07T14:05:05Z") == """
+  with_files([("history.txt", two_runs)], () => {
+    expect report("history.txt --from 2027-01-07T14:00:00Z --to 2027-01-07T14:05:05Z") == """
       History report
       1 in 4 flows is sampled. Totals aren't scaled up, and gaps aren't filled.
 
@@ -113,42 +93,45 @@ test "a window that starts before the history begins with a gap" {
 }
 
 test "a window that ends after the history ends with a gap, and --top only shortens the flows" {
-  with_history(two_runs, () => {
-    expect report("--from 2027-01-07T15:05:05+01:00 --to 2027-01-07T15:00:00Z --top 2") == """
-      History report
-      1 in 4 flows is sampled. Totals aren't scaled up, and gaps aren't filled.
+  with_files([("history.txt", two_runs)], () => {
+    expect report("history.txt --from 2027-01-07T15:05:05+01:00 --to 2027-01-07T15:00:00Z --top 2")
+      == """
+        History report
+        1 in 4 flows is sampled. Totals aren't scaled up, and gaps aren't filled.
 
-      Flows
-      protocol  endpoint        endpoint       packets  bytes
-      tcp       10.0.0.9:49160  192.0.2.4:443       20  30000
-      udp       10.0.0.1:49152  192.0.2.1:443        2    200
+        Flows
+        protocol  endpoint        endpoint       packets  bytes
+        tcp       10.0.0.9:49160  192.0.2.4:443       20  30000
+        udp       10.0.0.1:49152  192.0.2.1:443        2    200
 
-      Interfaces
-      interface  from                      until                     packets  bytes  gaps
-      eth1       2027-01-07T14:05:05.000Z  2027-01-07T15:00:00.000Z        3    260     2
-      eth0       2027-01-07T14:05:05.001Z  2027-01-07T15:00:00.000Z       20  30000     2
+        Interfaces
+        interface  from                      until                     packets  bytes  gaps
+        eth1       2027-01-07T14:05:05.000Z  2027-01-07T15:00:00.000Z        3    260     2
+        eth0       2027-01-07T14:05:05.001Z  2027-01-07T15:00:00.000Z       20  30000     2
 
-      Gaps on eth1
-      interface  start                     end                       cause
-      eth1       2027-01-07T14:05:05.000Z  2027-01-07T14:05:05.300Z  exited with code 70
-      eth1       2027-01-07T14:05:10.000Z  2027-01-07T15:00:00.000Z  not recorded
+        Gaps on eth1
+        interface  start                     end                       cause
+        eth1       2027-01-07T14:05:05.000Z  2027-01-07T14:05:05.300Z  exited with code 70
+        eth1       2027-01-07T14:05:10.000Z  2027-01-07T15:00:00.000Z  not recorded
 
-      Gaps on eth0
-      interface  start                     end                       cause
-      eth0       2027-01-07T14:05:10.000Z  2027-01-07T14:20:00.000Z  not recorded
-      eth0       2027-01-07T14:20:05.000Z  2027-01-07T15:00:00.000Z  not recorded
+        Gaps on eth0
+        interface  start                     end                       cause
+        eth0       2027-01-07T14:05:10.000Z  2027-01-07T14:20:00.000Z  not recorded
+        eth0       2027-01-07T14:20:05.000Z  2027-01-07T15:00:00.000Z  not recorded
 
-      Earlier slices, not counted
-      interface  start                     end                       packets  bytes
-      eth0       2027-01-07T14:05:00.001Z  2027-01-07T14:05:05.001Z        9   1600
+        Earlier slices, not counted
+        interface  start                     end                       packets  bytes
+        eth0       2027-01-07T14:05:00.001Z  2027-01-07T14:05:05.001Z        9   1600
 
-      """
+        """
   })
 }
 
 test "a window inside a slice counts nothing, and lists that slice" {
-  with_history(two_runs, () => {
-    expect report("--interface eth0 --from 2027-01-07T14:05:01Z --to 2027-01-07T14:05:04Z") == """
+  with_files([("history.txt", two_runs)], () => {
+    expect report(
+      "history.txt --interface eth0 --from 2027-01-07T14:05:01Z --to 2027-01-07T14:05:04Z"
+    ) == """
       History report
       1 in 4 flows is sampled. Totals aren't scaled up, and gaps aren't filled.
 
@@ -183,8 +166,8 @@ test "a window in a night of failed saves doesn't look quiet" {
 
     """
 
-  with_history(history, () => {
-    expect report("--from 2027-01-08T01:00:00Z --to 2027-01-08T02:00:00Z") == """
+  with_files([("history.txt", history)], () => {
+    expect report("history.txt --from 2027-01-08T01:00:00Z --to 2027-01-08T02:00:00Z") == """
       History report
       1 in 4 flows is sampled. Totals aren't scaled up, and gaps aren't filled.
 
@@ -222,8 +205,8 @@ test "times may run backward, and figures may pass 64 bits" {
     gap eth0 2027-01-07T09:00:13.000Z 2027-01-07T09:00:14.000Z went sil
     """
 
-  with_history(history, () => {
-    expect report("") == """
+  with_files([("history.txt", history)], () => {
+    expect report("history.txt") == """
       History report
       1 in 1 flows is sampled. Totals aren't scaled up, and gaps aren't filled.
 
@@ -245,14 +228,14 @@ test "times may run backward, and figures may pass 64 bits" {
 }
 
 test "a slice with no end in the middle is refused, even outside the window" {
-  with_history(two_runs.replace("2 200\nend\n", "2 200\n"), () => {
+  with_files([("history.txt", two_runs.replace("2 200\nend\n", "2 200\n"))], () => {
     expect refusal("history.txt --to 2027-01-07T14:05:01Z")
       == "flowsup: history.txt: line 16 of the history is malformed\n"
   })
 }
 
 test "a wrong interface, window, --top or file is refused" {
-  with_history(two_runs, () => {
+  with_files([("history.txt", two_runs)], () => {
     for (arguments, reason) in [
       ("history.txt --interface eth7", "has no interface eth7"),
       ("history.txt --from 2027-01-07T15:00:00+01:00 --to 2027-01-07T14:00:00Z", "before --to"),
@@ -269,15 +252,15 @@ test "a wrong interface, window, --top or file is refused" {
 }
 
 test "--top keeps the first of a tie, and may be more than there are flows" {
-  with_history(two_runs, () => {
-    all = report("")
-    expect rows_of(report("--top 3"), "Flows") == rows_of(all, "Flows")[..3]
-    expect report("--top {Int.max_value()}") == all
+  with_files([("history.txt", two_runs)], () => {
+    all = report("history.txt")
+    expect rows_of(report("history.txt --top 3"), "Flows") == rows_of(all, "Flows")[..3]
+    expect report("history.txt --top {Int.max_value()}") == all
   })
 }
 
 test "a history with nothing in it yet has no interfaces" {
-  with_history("flowsup history 4 k\n", () => {
-    expect report("").ends_with("\n\nFlows\nnone\n\nInterfaces\nnone\n")
+  with_files([("history.txt", "flowsup history 4 k\n")], () => {
+    expect report("history.txt").ends_with("\n\nFlows\nnone\n\nInterfaces\nnone\n")
   })
 }

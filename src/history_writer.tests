@@ -1,17 +1,12 @@
 import system { FakeDisk, FakeLog }
 import ./history_reader
+import ./history_samples { first_line, flow_line, gap_line, slice_line, slice_of }
 import ./summary { Query }
 import ./timeline { Window }
 
 with Fs, Disk, FileInfo, FileControl = FakeDisk.new(), Log = FakeLog.new()
 
 const sampling = Sampling { rate: 4, key_word: "9f3c0a71" }
-const first_line = "flowsup history 4 9f3c0a71\n"
-const slice_line = "slice eth0 1970-01-01T00:00:01.000Z 1970-01-01T00:00:02.000Z\n"
-const flow_line = "tcp 10.0.0.1:1 10.0.0.2:2 1 60\n"
-const gap_line = "gap eth0 1970-01-01T00:00:02.000Z 1970-01-01T00:00:03.000Z went silent\n"
-
-fn slice_of(packets: Int) -> Text { "{slice_line}{flow_line.repeat(packets)}end\n" }
 
 fn open(report_file: Path? = none) -> HistoryWriter {
   HistoryWriter.open("history", sampling, report_file)

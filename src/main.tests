@@ -2,13 +2,12 @@
 import sim
 import server/scenarios { CommandResult, run_command, start_command, wait }
 import ./lines
+import ./machine { on_machine }
 import ./samples { test_key_hex }
-
-fn with_tool(scene: fn()) { scenarios.run(main, autostart: false, scene) }
 
 test "a child numbers its lines from where it's told, and writes its last batch when it's stopped"
     with scenarios {
-  with_tool(() => {
+  on_machine(() => {
     sim.set_max_delay(0ms)  // The child starts at once, so it runs for exactly as long as the wait.
     child = start_command("capture eth0 --flows 1")
     child.type_text("setup {test_key_hex} 1 8\n")
@@ -33,7 +32,7 @@ test "a child numbers its lines from where it's told, and writes its last batch 
 }
 
 test "a child crashes if it's asked to" with scenarios {
-  with_tool(() => {
+  on_machine(() => {
     child = start_command("capture eth0 --crash-every 1s")
     child.type_text("setup {test_key_hex} 1 1\n")
     expect child.wait_for_exit(3s) == 70
@@ -41,7 +40,7 @@ test "a child crashes if it's asked to" with scenarios {
 }
 
 test "a child captures nothing without a key, and doesn't repeat a bad one" with scenarios {
-  with_tool(() => {
+  on_machine(() => {
     expect run_command("capture eth0", input: "setup secret 1 1\n") == CommandResult {
       exit_code: 1,
       stderr: "flowsup: capture on eth0: the setup line is malformed\n",
@@ -52,7 +51,7 @@ test "a child captures nothing without a key, and doesn't repeat a bad one" with
 }
 
 test "a wrong command line or key starts nothing" with scenarios {
-  with_tool(() => {
+  on_machine(() => {
     for arguments in ["run", "run eth0 eth0", "run eth0 --rate 0", "run eth0 --for 0s"] {
       result = run_command(arguments)
       expect result.exit_code == 2 and result.stdout == ""
@@ -64,7 +63,7 @@ test "a wrong command line or key starts nothing" with scenarios {
 }
 
 test "an interface's name has to be one word" with scenarios {
-  with_tool(() => {
+  on_machine(() => {
     name = each("", "eth 0", "eth\t0", "eth0\n", "eth\u{1b}0", "eth\u{a0}0")
     result = run_command("run --for 1ms '{name}'")
     expect result.exit_code == 2 and result.stderr.contains("has to be one word")
@@ -73,7 +72,7 @@ test "an interface's name has to be one word" with scenarios {
 }
 
 test "a child refuses a second setup line, and doesn't repeat it" with scenarios {
-  with_tool(() => {
+  on_machine(() => {
     child = start_command("capture eth0")
     child.type_text("setup {test_key_hex} 1 1\n")
     wait(100ms)

@@ -5,7 +5,7 @@ import sim
 import server/scenarios {
   main_host, read_file, remove_file, run_command, start_command, wait, write_file,
 }
-import ./main
+import ./machine { on_machine }
 import ./samples { rows_of, test_key_hex }
 
 with scenarios
@@ -17,10 +17,6 @@ const saved = """
   end
 
   """
-
-fn on_machine(scene: fn()) {
-  scenarios.run(main.main, autostart: false, other_programs: _ => main.main(), scene)
-}
 
 test "a history that's given as the report file is refused" {
   on_machine(() => {

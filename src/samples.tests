@@ -20,6 +20,11 @@ pub fn tcp(source: Str, destination: Str) -> Header {
 
 pub fn at(ms: Int) -> Moment { Moment.from_ms(ms) }
 
+// A child's line for one packet.
+pub fn flow(number: Int, bytes: Int) -> Text {
+  "flow {number} tcp 10.0.0.1:1 10.0.0.2:2 1 {bytes}\n"
+}
+
 // Returns the words of each row of a report's table, without its headings.
 pub fn rows_of(report: Str, title: Str) -> List<List<Text>> {
   (_, some(rest)) = report.cut_text("\n{title}\n") else panic("the report has no {title}")

@@ -1,12 +1,11 @@
-// These tests run `flowsup report` on several files. The first ones are the ticket's cases.
+// These tests run `flowsup report` on several files, on a simulated machine.
 import io
 import sim
-import server/scenarios { main_host, read_file, run_command, write_file }
-import ./main
+import server/scenarios { main_host, run_command, write_file }
+import ./history_samples { first_line }
+import ./machine { Files, refusal, report, with_files }
 
 with scenarios
-
-const first_line = "flowsup history 4 9f3c0a71\n"
 
 const archived = """
   flowsup history 4 9f3c0a71
@@ -64,8 +63,6 @@ const file_d = """
 
   """
 
-type Files = List<(Text, Text)>
-
 const night: Files = [("archive/jan07.txt", archived), ("history.txt", current)]
 
 const letters: Files = [
@@ -74,26 +71,6 @@ const letters: Files = [
   ("c.txt", file_c),
   ("d.txt", file_d),
 ]
-
-fn with_files(files: Files, scene: fn()) {
-  scenarios.run(main.main, autostart: false, () => {
-    for (name, text) in files { write_file(name, text) }
-    scene()
-    for (name, text) in files { expect read_file(name) == text }
-  })
-}
-
-fn report(arguments: Str) -> Text {
-  result = run_command("report {arguments}")
-  expect result.exit_code == 0 and result.stderr == ""
-  result.stdout
-}
-
-fn refusal(arguments: Str) -> Text {
-  result = run_command("report {arguments}")
-  expect result.exit_code == 2 and result.stdout == ""
-  result.stderr
-}
 
 test "files are merged in order of time, without each one's unfinished end" {
   with_files(night, () => {

@@ -2,7 +2,7 @@ import system { FakeLog }
 import ./coverage { Gap }
 import ./history
 import ./ledger { Total }
-import ./samples { at }
+import ./samples { at, flow }
 import ./summary { Query, Summary }
 import ./timeline { ListedGap, Window }
 
@@ -29,8 +29,6 @@ fn Rig.restart(edit self, cause: Cause = :killed(9)) -> Duration {
 
 fn Rig.bytes(self) -> i128 { @ledger.totals.values().sum(total => total.bytes) }
 fn Rig.gaps(self) -> List<Gap> { @shard.coverage.gaps(at(999)) }
-
-fn flow(number: Int, bytes: Int) -> Text { "flow {number} tcp 10.0.0.1:1 10.0.0.2:2 1 {bytes}\n" }
 
 test "output may be split anywhere" {
   output = "ready 1\n{flow(1, 100)}{flow(2, 2000)}until 200\n"

@@ -1,11 +1,8 @@
-// Compares summaries with a plain model, which follows the ticket's words and holds everything.
+// Compares summaries with a plain model, which holds the whole history and works from its rules.
+import ./history_samples { Ms, Name, Port, query_of }
 import ./samples { at, tcp }
 import ./timeline { ListedGap }
 
-// With so few times and names, ties and overlaps are common.
-type Ms = Int where 0 <= it <= 6
-type Name = eth0 | eth1
-type Port = Int where 1 <= it <= 3
 type Kind = slice(List<(Port, u8)>) | gap
 data Entry { interface: Name, start: Ms, end: Ms, kind: Kind }
 
@@ -13,8 +10,7 @@ fn flow_to(port: Port) -> Flow { tcp("10.0.0.1:1", "10.0.0.2:{port}").flow() }
 fn span(start: Int, end: Int) -> Span { Span { start: at(start), end: at(end) } }
 
 fn summarize(entries: [Entry], from: Ms?, to: Ms?, only: Name? = none) -> Summary {
-  window = Window { from: from.map(ms => at(ms)), to: to.map(ms => at(ms)) }
-  var summary = Summary.new(Query { window, interface: only.map(name => copy name.name) })
+  var summary = Summary.new(query_of(from, to, only))
   for entry in entries {
     :slice(flows) = entry.kind else {
       summary.add(:gap(entry.interface.name, span(entry.start, entry.end), "went silent"))

@@ -3,7 +3,7 @@ import exec { FakeExec, FakeStreams, Script, ScriptStep, Scripts }
 import sim
 import sockets { FakeSignals }
 import system { FakeLog }
-import ./samples { key_of, rows_of, test_key, test_key_hex }
+import ./samples { flow, key_of, rows_of, test_key, test_key_hex }
 import ./sampling { SecretKey }
 import ./wire { Traffic }
 
@@ -37,7 +37,6 @@ fn next_child(interface: Str, steps: List<ScriptStep>, code: Int = 0) {
   Exec.register_once("/proc/self/exe", script, [interface])
 }
 
-fn flow(number: Int, bytes: Int) -> Text { "flow {number} tcp 10.0.0.1:1 10.0.0.2:2 1 {bytes}\n" }
 fn one_batch() -> Text { "{flow(1, 60)}until 1000\n" }
 fn total_bytes(report: Str) -> List<Text> { rows_of(report, "Flows").map(row => row[4]) }
 

@@ -7,7 +7,7 @@ import server/scenarios {
   becomes_true, main_host, move_clock, power_loss, read_file, read_file_bytes, run_command,
   set_disk_fault, start_command, wait, write_file,
 }
-import ./main
+import ./machine { on_machine }
 import ./samples { rows_of, test_key, test_key_hex }
 import ./sampling { Sampler }
 import ./wire { Traffic }
@@ -20,10 +20,6 @@ const sampler = Sampler { key: test_key, rate: 2 }
 
 // Packets and bytes, by a flow's name.
 type Totals = Map<Text, (Int, Int)>
-
-fn on_machine(scene: fn()) {
-  scenarios.run(main.main, autostart: false, other_programs: _ => main.main(), scene)
-}
 
 fn arguments(options: Str) -> Text {
   "FLOWSUP_KEY={test_key_hex} run eth0 eth1 eth2 --rate 2 --flows 12 --packets 100 {options}"
@@ -437,12 +433,6 @@ test "a child that has hung is replaced, even if every save is slow" {
 
 fn saved_history() -> Text { read_file("history") else panic("there's no history") }
 
-fn history_report(options: Str = "") -> Text {
-  result = run_command("report history {options}")
-  expect result.exit_code == 0
-  result.stdout
-}
-
 fn sum_of(reports: [Text]) -> Totals {
   var totals = Totals()
   for row in reports.flat_map(report => rows_of(report, "Flows")) {
@@ -465,7 +455,7 @@ test "a history has its runs' totals and gaps and the time between, and its wind
     second = run_report("{options} --report report")
     expect saved_history().starts_with(after_first) and not saved_history().contains(test_key_hex)
 
-    whole = history_report()
+    whole = machine.report("history")
     expect reported_totals(whole) == sum_of([first, second])
     expect reported_totals(whole) == totals_of_written_lines()
     for interface in interfaces {
@@ -478,7 +468,7 @@ test "a history has its runs' totals and gaps and the time between, and its wind
     // Some of these cuts are at a slice with no length.
     cuts = rows_of(whole, "Gaps on eth0").map(gap => gap[1]).first_items(2)
     parts = ["--to {cuts[0]}", "--from {cuts[0]} --to {cuts[1]}", "--from {cuts[1]}"]
-    expect sum_of(parts.map(part => history_report(part))) == reported_totals(whole)
+    expect sum_of(parts.map(part => machine.report("history {part}"))) == reported_totals(whole)
   })
 }
 
@@ -488,7 +478,7 @@ test "a history can be read during the run, and is exact for the time that it na
     var packets = 0
     for _ in 0..3 {
       wait(600ms)
-      report = history_report()
+      report = machine.report("history")
       totals = reported_totals(report)
       expect gap_count(report) == 0 and totals == totals_outside_gaps(report)
       expect totals.values().sum(total => total.0) > packets
@@ -497,7 +487,7 @@ test "a history can be read during the run, and is exact for the time that it na
 
     process.signal(:term)
     expect process.wait_for_exit(1s) == 0
-    expect reported_totals(history_report()) == reported_totals(process.stdout())
+    expect reported_totals(machine.report("history")) == reported_totals(process.stdout())
   })
 }
 
@@ -509,13 +499,13 @@ test "archives and a history that's being added to make one report, with the tim
     wait(1m)
     process = start_command(arguments("--history history --save-every 500ms"))
     wait(600ms)
-    during = history_report("tuesday monday")
+    during = machine.report("history tuesday monday")
     expect reported_totals(during) == totals_outside_gaps(during)
     expect reported_totals(during) != sum_of([first, second])
 
     process.signal(:term)
     expect process.wait_for_exit(1s) == 0
-    whole = history_report("tuesday monday")
+    whole = machine.report("history tuesday monday")
     expect reported_totals(whole) == sum_of([first, second, process.stdout()])
     for interface in interfaces {
       expect gaps_on(whole, interface).map(gap => gap.ends_with("not recorded")) == [true, true]
@@ -523,7 +513,7 @@ test "archives and a history that's being added to make one report, with the tim
 
     cuts = rows_of(whole, "Gaps on eth0").map(gap => gap[2])
     parts = ["--to {cuts[0]}", "--from {cuts[0]} --to {cuts[1]}", "--from {cuts[1]}"]
-    expect sum_of(parts.map(part => history_report("tuesday monday {part}")))
+    expect sum_of(parts.map(part => machine.report("history tuesday monday {part}")))
       == reported_totals(whole)
   })
 }
@@ -540,7 +530,7 @@ test "a history makes up for failed saves, and the exit code says if the last on
 
     expect process.wait_for_exit(5s) == if recovers { 0 } else { 1 }
     set_disk_fault(:ok)
-    report = history_report()
+    report = machine.report("history")
     expect gap_count(report) == 0 and reported_totals(report) == totals_outside_gaps(report)
     expect (reported_totals(report) == reported_totals(process.stdout())) == recovers
   })
@@ -555,7 +545,7 @@ test "an interface that never came up is in the history during the run, and afte
     wait(700ms)
     if each(false, true) { process.signal(:kill) }
 
-    report = history_report("--from {from} --to {to} {each("", "--interface eth2")}")
+    report = machine.report("history --from {from} --to {to} {each("", "--interface eth2")}")
     expect rows_of(report, "Interfaces").has(["eth2", from, to, "0", "0", "2"])
     down_since = process.stderr().words().get(3)?.trim_suffix(":") else panic("no gap was logged")
     expect gaps_on(report, "eth2")
@@ -572,7 +562,7 @@ test "a gap that outlasts several saves is listed once, whole, with its own caus
 
     final_report = run_report("--for 2s --history history --save-every 200ms")
     expect gaps_on(final_report, "eth2").size == 1
-    expect gaps_on(history_report(), "eth2") == gaps_on(final_report, "eth2")
+    expect gaps_on(machine.report("history"), "eth2") == gaps_on(final_report, "eth2")
   })
 }
 
@@ -617,7 +607,7 @@ test "of runs that start together, just one gets the history" {
     wait(500ms)
     winner.signal(:term)
     expect winner.wait_for_exit(5s) == 0
-    expect reported_totals(history_report()) == reported_totals(winner.stdout())
+    expect reported_totals(machine.report("history")) == reported_totals(winner.stdout())
   })
 }
 
@@ -641,7 +631,7 @@ test "however a run or a save is cut short, the history is exact, and the next r
     before = run_command("report found")
     expect before.exit_code == 0 or not found.has('\n')
     earlier: List<Text> = if before.exit_code == 0 { [before.stdout] } else { [] }
-    after = history_report()
+    after = machine.report("history")
     expect reported_totals(after) == sum_of(earlier + [next.stdout])
 
     // A kill doesn't cut a batch this small, so the totals have nothing from inside a gap.
