@@ -5,8 +5,9 @@ import ./lines
 import ./machine { on_machine }
 import ./samples { test_key_hex }
 
-test "a child numbers its lines from where it's told, and writes its last batch when it's stopped"
-    with scenarios {
+with scenarios
+
+test "a child numbers its lines from where it's told, and writes its last batch when it's stopped" {
   on_machine(() => {
     sim.set_max_delay(0ms)  // The child starts at once, so it runs for exactly as long as the wait.
     child = start_command("capture eth0 --flows 1")
@@ -31,7 +32,7 @@ test "a child numbers its lines from where it's told, and writes its last batch 
   })
 }
 
-test "a child crashes if it's asked to" with scenarios {
+test "a child crashes if it's asked to" {
   on_machine(() => {
     child = start_command("capture eth0 --crash-every 1s")
     child.type_text("setup {test_key_hex} 1 1\n")
@@ -39,7 +40,7 @@ test "a child crashes if it's asked to" with scenarios {
   })
 }
 
-test "a child captures nothing without a key, and doesn't repeat a bad one" with scenarios {
+test "a child captures nothing without a key, and doesn't repeat a bad one" {
   on_machine(() => {
     expect run_command("capture eth0", input: "setup secret 1 1\n") == CommandResult {
       exit_code: 1,
@@ -50,7 +51,7 @@ test "a child captures nothing without a key, and doesn't repeat a bad one" with
   })
 }
 
-test "a wrong command line or key starts nothing" with scenarios {
+test "a wrong command line or key starts nothing" {
   on_machine(() => {
     for arguments in ["run", "run eth0 eth0", "run eth0 --rate 0", "run eth0 --for 0s"] {
       result = run_command(arguments)
@@ -62,7 +63,7 @@ test "a wrong command line or key starts nothing" with scenarios {
   })
 }
 
-test "an interface's name has to be one word" with scenarios {
+test "an interface's name has to be one word" {
   on_machine(() => {
     name = each("", "eth 0", "eth\t0", "eth0\n", "eth\u{1b}0", "eth\u{a0}0")
     result = run_command("run --for 1ms '{name}'")
@@ -71,7 +72,7 @@ test "an interface's name has to be one word" with scenarios {
   })
 }
 
-test "a child refuses a second setup line, and doesn't repeat it" with scenarios {
+test "a child refuses a second setup line, and doesn't repeat it" {
   on_machine(() => {
     child = start_command("capture eth0")
     child.type_text("setup {test_key_hex} 1 1\n")
@@ -79,5 +80,30 @@ test "a child refuses a second setup line, and doesn't repeat it" with scenarios
     child.type_text("setup {test_key_hex} 2 1\n")
     expect child.wait_for_exit(1s) == 1
     expect child.stderr() == "flowsup: capture on eth0: there's more input after the setup line\n"
+  })
+}
+
+// Returns the key of each setup line that a child has been sent.
+fn keys_sent() -> List<Text> {
+  List
+    .filled_by(Exec.calls.size, child => Exec.stdin_of(child))
+    .filter_map(input => input.words().get(1).map(key => copy key))
+}
+
+test "without FLOWSUP_KEY, each run draws a new key, and shows it only to its children" {
+  on_machine(() => {
+    var keys = List<Text>()
+    for _ in 0..8 {
+      sent_before = keys_sent().size
+      result = run_command("run eth0 eth1 --packets 10 --for 500ms --crash-every 1ms")
+      sent = keys_sent()[sent_before..]
+      expect sent.size >= 4 and sent.all(key => key == sent[0])
+      expect not "{result.stdout} {result.stderr} {Exec.calls}".contains(sent[0])
+      keys.push(sent[0])
+    }
+
+    // No part of the key is fixed.
+    expect Set.of(keys).size == 8
+    for at in 0..32 { expect keys.any(key => key[at] != keys[0][at]) }
   })
 }

@@ -1,14 +1,90 @@
-// These tests give `flowsup run` a history as its report file, on a simulated machine.
+// Whole runs that keep their report in a file, which must never take the place of a history.
 import file_details
 import io
 import sim
 import server/scenarios {
-  main_host, read_file, remove_file, run_command, start_command, wait, write_file,
+  becomes_true, main_host, power_loss, read_file, remove_file, run_command, set_disk_fault,
+  start_command, wait, write_file,
 }
 import ./machine { on_machine }
 import ./samples { rows_of, test_key_hex }
+import ./whole_runs { arguments, gap_count, reported_totals, saved_report, totals_outside_gaps }
 
 with scenarios
+
+test "the report can be read during the run, and is final once it's over" {
+  on_machine(() => {
+    process = start_command("run eth0 --rate 1 --packets 100 --report report --save-every 1s")
+    wait(2s)
+    expect saved_report().starts_with("Interim report") and reported_totals(saved_report()).size > 0
+
+    process.signal(each(:int, :term, :hup))
+    expect process.wait_for_exit(1s) == 0
+    expect saved_report() == process.stdout() and saved_report().starts_with("Final report")
+    expect gap_count(saved_report()) == 0
+  })
+}
+
+test "after a power cut, the saved report is exact for the time that it names" {
+  on_machine(() => {
+    _ = start_command(arguments("--report report --save-every 500ms"))
+    wait(100ms * each(10..16))
+    power_loss()
+    totals = reported_totals(saved_report())
+    expect totals.size > 0 and totals == totals_outside_gaps(saved_report())
+  })
+}
+
+test "a full disk loses no traffic, and the exit code says if the final report wasn't saved" {
+  on_machine(() => {
+    process = start_command(arguments("--for 3s --report report --save-every 500ms"))
+    wait(1s)
+    set_disk_fault(:full)
+    expect becomes_true(1s, () => process.stderr().contains("the report wasn't saved"))
+    recovers = each(true, false)
+    if recovers { set_disk_fault(:ok) }
+
+    expect process.wait_for_exit(5s) == if recovers { 0 } else { 1 }
+    report = process.stdout()
+    expect gap_count(report) == 0 and reported_totals(report) == totals_outside_gaps(report)
+    expect (saved_report() == report) == recovers
+  })
+}
+
+test "a final report that can't be printed is still saved, and the exit code says so" {
+  on_machine(() => {
+    process = start_command(arguments("--for 500ms --report report"))
+    process.close_output()
+    expect process.wait_for_exit(2s) == 1 and process.stderr().contains("the report wasn't printed")
+    expect saved_report().starts_with("Final report")
+    expect reported_totals(saved_report()) == totals_outside_gaps(saved_report())
+  })
+}
+
+test "by default, one flow in four is sampled and the report is saved every five seconds" {
+  on_machine(() => {
+    _ = start_command("run eth0 --packets 10 --report report")
+    wait(1s)
+    first = saved_report()
+    expect first.contains("\n1 in 4 flows is sampled.")
+    wait(3900ms)
+    expect saved_report() == first
+    wait(400ms)
+    second = saved_report()
+    wait(4500ms)
+    expect second != first and saved_report() == second
+    wait(1s)
+    expect saved_report() != second
+  })
+}
+
+test "a report file that can't be written is refused at the start" {
+  on_machine(() => {
+    result = run_command("run eth0 --report missing/report")
+    expect result.exit_code == 2 and result.stderr.contains("the report can't be saved")
+    expect Exec.calls.is_empty()
+  })
+}
 
 const saved = """
   flowsup history 4 9f3c0a71
