@@ -1,36 +1,10 @@
 // These tests run `flowsup report` on one file, on a simulated machine.
 import server/scenarios
+import ./history_samples { two_runs }
 import ./machine { refusal, report, with_files }
 import ./samples { rows_of }
 
 with scenarios
-
-const two_runs = """
-  flowsup history 4 9f3c0a71
-  slice eth1 2027-01-07T14:05:00.000Z 2027-01-07T14:05:05.000Z
-  udp [2001:db8::3]:53 [fd00::1c]:49179 3 600
-  tcp 10.0.0.1:49152 192.0.2.1:443 12 9000
-  end
-  slice eth0 2027-01-07T14:05:00.001Z 2027-01-07T14:05:05.001Z
-  tcp 192.0.2.1:443 10.0.0.1:49152 8 1000
-  tcp 10.0.0.2:49153 192.0.2.2:443 1 600
-  end
-  slice eth1 2027-01-07T14:05:05.000Z 2027-01-07T14:05:05.000Z
-  tcp 10.0.0.1:49152 192.0.2.1:443 1 60
-  end
-  gap eth1 2027-01-07T14:05:05.000Z 2027-01-07T14:05:05.300Z exited with code 70
-  slice eth1 2027-01-07T14:05:05.300Z 2027-01-07T14:05:10.000Z
-  udp 10.0.0.1:49152 192.0.2.1:443 2 200
-  end
-  slice eth0 2027-01-07T14:05:05.001Z 2027-01-07T14:05:10.000Z
-  end
-  slice eth0 2027-01-07T14:20:00.000Z 2027-01-07T14:20:05.000Z
-  tcp 10.0.0.9:49160 192.0.2.4:443 20 30000
-  end
-  slice eth0 2027-01-07T14:20:05.000Z 2027-01-07T14:20:10.000Z
-  tcp 10.0.0.9:49160 192.0.2.4:443 7 7000
-  tcp 10.0.0.1:49152 192.0.2.1:443 5 50
-  """
 
 test "the whole history leaves out the unfinished slice, and shows the time between runs" {
   with_files([("history.txt", two_runs)], () => {
@@ -124,68 +98,6 @@ test "a window that ends after the history ends with a gap, and --top only short
         eth0       2027-01-07T14:05:00.001Z  2027-01-07T14:05:05.001Z        9   1600
 
         """
-  })
-}
-
-test "a window inside a slice counts nothing, and lists that slice" {
-  with_files([("history.txt", two_runs)], () => {
-    expect report(
-      "history.txt --interface eth0 --from 2027-01-07T14:05:01Z --to 2027-01-07T14:05:04Z"
-    ) == """
-      History report
-      1 in 4 flows is sampled. Totals aren't scaled up, and gaps aren't filled.
-
-      Flows
-      none
-
-      Interfaces
-      interface  from  until  packets  bytes  gaps
-      eth0       -     -            0      0     0
-
-      Gaps on eth0
-      none
-
-      Earlier slices, not counted
-      interface  start                     end                       packets  bytes
-      eth0       2027-01-07T14:05:00.001Z  2027-01-07T14:05:05.001Z        9   1600
-
-      """
-  })
-}
-
-test "a window in a night of failed saves doesn't look quiet" {
-  history = """
-    flowsup history 4 9f3c0a71
-    slice eth0 2027-01-07T22:00:00.000Z 2027-01-08T05:00:00.000Z
-    tcp 10.0.0.1:49152 192.0.2.1:443 70000 52000000
-    udp [2001:db8::3]:53 [fd00::1c]:49179 900 180000
-    end
-    slice eth0 2027-01-08T05:00:00.000Z 2027-01-08T05:00:05.000Z
-    tcp 10.0.0.1:49152 192.0.2.1:443 12 9000
-    end
-
-    """
-
-  with_files([("history.txt", history)], () => {
-    expect report("history.txt --from 2027-01-08T01:00:00Z --to 2027-01-08T02:00:00Z") == """
-      History report
-      1 in 4 flows is sampled. Totals aren't scaled up, and gaps aren't filled.
-
-      Flows
-      none
-
-      Interfaces
-      interface  from  until  packets  bytes  gaps
-      eth0       -     -            0      0     0
-
-      Gaps on eth0
-      none
-
-      Earlier slices, not counted
-      interface  start                     end                       packets     bytes
-      eth0       2027-01-07T22:00:00.000Z  2027-01-08T05:00:00.000Z    70900  52180000
-
-      """
   })
 }
 

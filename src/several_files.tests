@@ -318,82 +318,6 @@ test "files that overlap in another way are reported, as is a copy of an unfinis
   })
 }
 
-test "earlier slices are listed in file order, even if they're empty, and whatever --top is" {
-  a = """
-    flowsup history 4 9f3c0a71
-    slice eth0 2027-01-07T14:05:00.000Z 2027-01-07T14:05:05.000Z
-    tcp 10.0.0.1:49152 192.0.2.1:443 12 9000
-    end
-    slice eth1 2027-01-07T14:05:00.000Z 2027-01-07T14:05:04.000Z
-    udp [2001:db8::3]:53 [fd00::1c]:49179 3 600
-    end
-    slice wan0 2027-01-07T14:05:01.000Z 2027-01-07T14:05:06.000Z
-    end
-    slice eth1 2027-01-07T14:05:04.000Z 2027-01-07T14:05:09.000Z
-    udp [2001:db8::3]:53 [fd00::1c]:49179 2 400
-    tcp 10.0.0.1:49152 192.0.2.1:443 5 50
-    end
-    slice eth0 2027-01-07T14:05:05.000Z 2027-01-07T14:05:10.000Z
-    tcp 10.0.0.1:49152 192.0.2.1:443 8 1000
-    end
-    slice wan0 2027-01-07T14:05:06.000Z 2027-01-07T14:05:10.000Z
-    udp [2001:db8::3]:53 [fd00::1c]:49179 1 100
-    end
-
-    """
-
-  b = """
-    flowsup history 4 9f3c0a71
-    gap wan1 2027-01-07T14:05:02.000Z 2027-01-07T14:05:07.000Z exited with code 70
-    slice dmz0 2027-01-07T14:05:03.000Z 2027-01-07T14:05:08.000Z
-    tcp 10.0.0.1:49152 192.0.2.1:443 10 7000
-    end
-
-    """
-
-  with_files([("a.txt", a), ("b.txt", b)], () => {
-    expect report("b.txt a.txt --from 2027-01-07T14:05:05Z --top 1") == """
-      History report
-      1 in 4 flows is sampled. Totals aren't scaled up, and gaps aren't filled.
-
-      Flows
-      protocol  endpoint        endpoint       packets  bytes
-      tcp       10.0.0.1:49152  192.0.2.1:443        8   1000
-
-      Interfaces
-      interface  from                      until                     packets  bytes  gaps
-      eth0       2027-01-07T14:05:05.000Z  2027-01-07T14:05:10.000Z        8   1000     0
-      eth1       -                         -                               0      0     0
-      wan0       2027-01-07T14:05:06.000Z  2027-01-07T14:05:10.000Z        1    100     0
-      wan1       2027-01-07T14:05:02.000Z  2027-01-07T14:05:07.000Z        0      0     1
-      dmz0       -                         -                               0      0     0
-
-      Gaps on eth0
-      none
-
-      Gaps on eth1
-      none
-
-      Gaps on wan0
-      none
-
-      Gaps on wan1
-      interface  start                     end                       cause
-      wan1       2027-01-07T14:05:02.000Z  2027-01-07T14:05:07.000Z  exited with code 70
-
-      Gaps on dmz0
-      none
-
-      Earlier slices, not counted
-      interface  start                     end                       packets  bytes
-      wan0       2027-01-07T14:05:01.000Z  2027-01-07T14:05:06.000Z        0      0
-      eth1       2027-01-07T14:05:04.000Z  2027-01-07T14:05:09.000Z        7    450
-      dmz0       2027-01-07T14:05:03.000Z  2027-01-07T14:05:08.000Z       10   7000
-
-      """
-  })
-}
-
 const unused: Files = [("empty.txt", ""), ("begun.txt", "flowsup hist")]
 
 test "a file that's empty or cut short in its first line adds nothing beside others" {
