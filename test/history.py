@@ -6,23 +6,12 @@ import resource
 import subprocess
 import time
 from collections import Counter
-from contextlib import contextmanager
 from datetime import datetime, timedelta
 from pathlib import Path
 
-PROGRAM = os.environ["PROGRAM"]
-KEY = os.environ["FLOWSUP_KEY"] = "000102030405060708090a0b0c0d0e0f"
+from helpers import KEY, PROGRAM, RUN, rows, running, wait_until
 
-
-@contextmanager
-def running(arguments):
-    # The time limit only ends a run that a failed test has left behind.
-    command = [PROGRAM, "run", "eth0", "eth1", "--for", "50s", *arguments.split()]
-    with subprocess.Popen(command, stdout=subprocess.PIPE, stderr=subprocess.PIPE, text=True) as run:
-        try:
-            yield run
-        finally:
-            run.kill()
+os.environ["FLOWSUP_KEY"] = KEY
 
 
 def output(arguments):
@@ -35,21 +24,13 @@ def refusal(arguments):
     return result.stderr
 
 
-def wait_until(condition):
-    deadline = time.monotonic() + 20
-    while not condition():
-        assert time.monotonic() < deadline, "timed out"
-        time.sleep(0.02)
-
-
 def wait_for_slices(path, count):
     wait_until(lambda: path.exists() and path.read_text().count("\nend\n") >= count)
 
 
 def totals(report):
-    table = report.split("\nFlows\n")[1].split("\n\n")[0]
     figures = Counter()
-    for *flow, packets, size in map(str.split, table.splitlines()[1:]):
+    for *flow, packets, size in rows(report, "Flows"):
         figures.update({(*flow, "packets"): int(packets), (*flow, "bytes"): int(size)})
     return figures
 
@@ -57,7 +38,7 @@ def totals(report):
 def a_killed_run_frees_its_history_and_loses_nothing_that_was_saved():
     history, saved, before = Path("killed"), "", Counter()
     for _ in range(5):
-        with running("--history killed --save-every 10ms --crash-every 500ms --flows 2000"):
+        with running(f"{RUN} --history killed --save-every 10ms --crash-every 500ms --flows 2000"):
             wait_for_slices(history, saved.count("\nend\n") + 2)
             second = subprocess.run([PROGRAM, "run", "eth2", "--for", "1s", "--history", "killed"])
             assert second.returncode == 2
@@ -75,7 +56,8 @@ def a_killed_run_frees_its_history_and_loses_nothing_that_was_saved():
 
 def a_save_that_stops_partway_is_made_up_for(recovers):
     history = Path(f"limited-{recovers}")
-    with running(f"--history {history} --save-every 100ms --rate 1") as run:
+    arguments = f"{RUN} --history {history} --save-every 100ms --rate 1"
+    with running(arguments, stderr=subprocess.PIPE) as run:
         wait_for_slices(history, 2)
         _, hard = resource.prlimit(run.pid, resource.RLIMIT_FSIZE)
         resource.prlimit(run.pid, resource.RLIMIT_FSIZE, (history.stat().st_size + 5000, hard))
@@ -94,7 +76,7 @@ def a_save_that_stops_partway_is_made_up_for(recovers):
 
 
 def a_report_never_replaces_a_live_history_under_any_name():
-    with running("--history live --save-every 50ms") as run:
+    with running(f"{RUN} --history live --save-every 50ms") as run:
         wait_for_slices(Path("live"), 2)
         os.symlink("live", "live-symbolic")
         os.link("live", "live-hard")
@@ -134,7 +116,7 @@ def a_large_history_slows_no_run_and_fills_no_memory():
     assert "trimmed" in message and "large" in message
 
     size = Path("large").stat().st_size
-    with running("--history large --save-every 100ms") as run:
+    with running(f"{RUN} --history large --save-every 100ms") as run:
         wait_until(lambda: Path("large").stat().st_size > size)
         bytes_read = int(Path(f"/proc/{run.pid}/io").read_text().split()[1])
     assert bytes_read < 3_000_000, bytes_read
@@ -158,7 +140,7 @@ def a_year_of_files_needs_little_memory_and_few_descriptors():
     files = sorted(Path("archive").iterdir(), reverse=True)
     assert sum(file.stat().st_size for file in files) > 100_000_000
     window = ["--from", f"{days[100]}T00:00:02Z", "--to", f"{days[101]}T23:59:59Z"]
-    with running("--history today --save-every 10ms"):
+    with running(f"{RUN} --history today --save-every 10ms"):
         wait_for_slices(Path("today"), 4)
         with subprocess.Popen(
             [PROGRAM, "report", *files, "today", *window, "--interface", "eth0"],

@@ -3,28 +3,13 @@
 import os
 import re
 import socket
-import subprocess
 import time
 from concurrent.futures import ThreadPoolExecutor
-from contextlib import contextmanager, suppress
+from contextlib import suppress
 from datetime import datetime
 from pathlib import Path
 
-
-@contextmanager
-def running(arguments, stderr, stdout=subprocess.PIPE, **options):
-    command = [os.environ["PROGRAM"], *arguments.split()]
-    with subprocess.Popen(
-        command, stdin=subprocess.DEVNULL, stdout=stdout, stderr=stderr, text=True, **options
-    ) as process:
-        try:
-            yield process
-        finally:
-            process.kill()
-
-
-def names(count):
-    return " ".join(f"eth{number}" for number in range(count))
+from helpers import names, running, wait_until
 
 
 def spans(report):
@@ -47,13 +32,6 @@ def filled(make_stream):
             os.write(writer, b"\n")
     os.set_blocking(writer, True)
     return reader, writer
-
-
-def wait_until(condition):
-    deadline = time.monotonic() + 20
-    while not condition():
-        assert time.monotonic() < deadline, "timed out"
-        time.sleep(0.02)
 
 
 def assert_logs_each_gap(log, report):
@@ -79,11 +57,11 @@ def every_way_of_ending_keeps_its_exit_code_and_its_message(make_stream):
         ("capture eth0", "", os.devnull, 1, "setup"),
     ]:
         options = dict(env={**os.environ, "FLOWSUP_KEY": key}, stdout=os.open(output, os.O_WRONLY))
-        with running(arguments, filled(make_stream)[1], **options) as process:
+        with running(arguments, stderr=filled(make_stream)[1], **options) as process:
             assert process.wait(timeout=5) == code, arguments
 
         reader, writer = make_stream()
-        with running(arguments, writer, **options) as process:
+        with running(arguments, stderr=writer, **options) as process:
             assert process.wait(timeout=5) == code, arguments
         os.close(writer)
         assert message in open(reader).read(), arguments
@@ -91,8 +69,8 @@ def every_way_of_ending_keeps_its_exit_code_and_its_message(make_stream):
 
 def restarts_saves_and_signals_go_on_while_the_log_is_full(make_stream):
     file = Path(make_stream.__name__)
-    arguments = f"run {names(5)} --crash-every 200ms --report {file} --save-every 100ms"
-    with running(arguments, filled(make_stream)[1]) as supervisor:
+    arguments = f"run {names(0, 5)} --crash-every 200ms --report {file} --save-every 100ms"
+    with running(arguments, stderr=filled(make_stream)[1]) as supervisor:
         wait_until(lambda: file.exists() and file.read_text().count("code 70\n") > 20)
         supervisor.terminate()
         report, _ = supervisor.communicate(timeout=5)
@@ -102,8 +80,8 @@ def restarts_saves_and_signals_go_on_while_the_log_is_full(make_stream):
 
 def a_log_that_is_read_again_gets_what_it_missed(make_stream):
     reader, writer = filled(make_stream)
-    arguments = f"run {names(10)} --crash-every 200ms --for 3s"
-    with ThreadPoolExecutor() as pool, running(arguments, writer) as supervisor:
+    arguments = f"run {names(0, 10)} --crash-every 200ms --for 3s"
+    with ThreadPoolExecutor() as pool, running(arguments, stderr=writer) as supervisor:
         os.close(writer)
         time.sleep(1.5)
         log = pool.submit(open(reader).read)
@@ -117,7 +95,7 @@ def a_long_stall_drops_whole_lines_and_says_how_many(make_stream):
     file = Path(f"long_{make_stream.__name__}")
     reader, writer = make_stream()
     arguments = f"run {interfaces} --crash-every 1ms --report {file} --save-every 500ms"
-    with ThreadPoolExecutor() as pool, running(arguments, writer) as supervisor:
+    with ThreadPoolExecutor() as pool, running(arguments, stderr=writer) as supervisor:
         os.close(writer)
         wait_until(lambda: file.exists() and file.read_text().count("code 70") >= 60)
         log = pool.submit(open(reader).read)
@@ -133,16 +111,16 @@ def a_long_stall_drops_whole_lines_and_says_how_many(make_stream):
 
 
 def a_file_that_is_shared_with_the_report_gets_all_of_both():
-    with open("both", "w") as file:
-        with running(f"run {names(10)} --crash-every 200ms --for 2s", file, file) as supervisor:
-            assert supervisor.wait(timeout=20) == 0
+    arguments = f"run {names(0, 10)} --crash-every 200ms --for 2s"
+    with open("both", "w") as file, running(arguments, stdout=file, stderr=file) as supervisor:
+        assert supervisor.wait(timeout=20) == 0
     log, report = Path("both").read_text().split("Final report")
     assert_logs_each_gap(log, report)
 
 
 def restarts_go_on_once_an_unread_pipe_has_filled():
     _, writer = os.pipe()
-    with running(f"run {names(50)} --crash-every 500ms --for 15s", writer) as supervisor:
+    with running(f"run {names(0, 50)} --crash-every 500ms --for 15s", stderr=writer) as supervisor:
         report, _ = supervisor.communicate(timeout=25)
     assert supervisor.returncode == 0
 
