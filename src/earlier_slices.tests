@@ -1,7 +1,7 @@
 // These tests run `flowsup report` on windows that begin inside a slice.
 import server/scenarios
 import ./history_samples { two_runs }
-import ./machine { report, with_files }
+import ./machine { refusal, report, with_files }
 
 with scenarios
 
@@ -140,5 +140,62 @@ test "earlier slices are listed in file order, even if they're empty, and whatev
       dmz0       2027-01-07T14:05:03.000Z  2027-01-07T14:05:08.000Z       10   7000
 
       """
+  })
+}
+
+test "a slice that starts less than a millisecond before the window is an earlier one" {
+  history = """
+    flowsup history 4 9f3c0a71
+    slice eth0 2027-01-07T14:05:00.000Z 2027-01-07T14:05:05.000Z
+    tcp 10.0.0.1:49152 192.0.2.1:443 12 9000
+    end
+    slice eth0 2027-01-07T14:05:05.000Z 2027-01-07T14:05:10.000Z
+    tcp 10.0.0.1:49152 192.0.2.1:443 8 1000
+    end
+    slice eth0 2027-01-07T14:05:10.000Z 2027-01-07T14:05:15.000Z
+    tcp 10.0.0.2:49153 192.0.2.2:443 1 60
+    end
+
+    """
+
+  with_files([("h.txt", history)], () => {
+    window = "--from 2027-01-07T14:05:00.000500Z --to 2027-01-07T14:05:10.000500Z"
+    expect report("h.txt {window}") == """
+      History report
+      1 in 4 flows is sampled. Totals aren't scaled up, and gaps aren't filled.
+
+      Flows
+      protocol  endpoint        endpoint       packets  bytes
+      tcp       10.0.0.1:49152  192.0.2.1:443        8   1000
+      tcp       10.0.0.2:49153  192.0.2.2:443        1     60
+
+      Interfaces
+      interface  from                      until                     packets  bytes  gaps
+      eth0       2027-01-07T14:05:05.000Z  2027-01-07T14:05:15.000Z        9   1060     0
+
+      Gaps on eth0
+      none
+
+      Earlier slices, not counted
+      interface  start                     end                       packets  bytes
+      eth0       2027-01-07T14:05:00.000Z  2027-01-07T14:05:05.000Z       12   9000
+
+      """
+  })
+}
+
+test "an earlier slice whose total is too large is refused" {
+  history = """
+    flowsup history 4 9f3c0a71
+    slice eth0 2027-01-07T14:05:00.000Z 2027-01-07T14:05:05.000Z
+    tcp 10.0.0.1:49152 192.0.2.1:443 1 170141183460469231731687303715884105727
+    tcp 10.0.0.2:49153 192.0.2.2:443 1 1
+    end
+
+    """
+
+  with_files([("h.txt", history)], () => {
+    expect refusal("h.txt --from 2027-01-07T14:05:01Z")
+      == "flowsup: h.txt: line 4 of the history makes a total too large\n"
   })
 }

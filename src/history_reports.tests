@@ -1,6 +1,6 @@
 // These tests run `flowsup report` on one file, on a simulated machine.
 import server/scenarios
-import ./history_samples { two_runs }
+import ./history_samples { one_slice, two_runs }
 import ./machine { refusal, report, with_files }
 import ./samples { rows_of }
 
@@ -174,5 +174,104 @@ test "--top keeps the first of a tie, and may be more than there are flows" {
 test "a history with nothing in it yet has no interfaces" {
   with_files([("history.txt", "flowsup history 4 k\n")], () => {
     expect report("history.txt").ends_with("\n\nFlows\nnone\n\nInterfaces\nnone\n")
+  })
+}
+
+test "an empty slice with no length gives its interface a row, and splits no gap" {
+  history = """
+    flowsup history 4 9f3c0a71
+    slice eth0 2027-01-07T14:05:00.002Z 2027-01-07T14:05:05.000Z
+    tcp 10.0.0.1:49152 192.0.2.1:443 12 9000
+    end
+    slice eth1 2027-01-07T14:05:00.000Z 2027-01-07T14:05:00.000Z
+    end
+    slice wan0 2027-01-07T14:05:00.000Z 2027-01-07T14:05:00.000Z
+    end
+    slice eth0 2027-01-07T14:05:05.000Z 2027-01-07T14:05:10.000Z
+    end
+    gap eth1 2027-01-07T14:05:00.000Z 2027-01-07T14:05:06.300Z couldn't start: too many files are open
+    slice eth1 2027-01-07T14:05:06.300Z 2027-01-07T14:05:10.000Z
+    udp [2001:db8::3]:53 [fd00::1c]:49179 3 600
+    end
+
+    """
+
+  with_files([("live.txt", history)], () => {
+    window = "--from 2027-01-07T14:05:00Z --to 2027-01-07T14:05:30Z"
+    expect report("live.txt {window}") == """
+      History report
+      1 in 4 flows is sampled. Totals aren't scaled up, and gaps aren't filled.
+
+      Flows
+      protocol  endpoint          endpoint          packets  bytes
+      tcp       10.0.0.1:49152    192.0.2.1:443          12   9000
+      udp       [2001:db8::3]:53  [fd00::1c]:49179        3    600
+
+      Interfaces
+      interface  from                      until                     packets  bytes  gaps
+      eth0       2027-01-07T14:05:00.000Z  2027-01-07T14:05:30.000Z       12   9000     2
+      eth1       2027-01-07T14:05:00.000Z  2027-01-07T14:05:30.000Z        3    600     2
+      wan0       2027-01-07T14:05:00.000Z  2027-01-07T14:05:30.000Z        0      0     1
+
+      Gaps on eth0
+      interface  start                     end                       cause
+      eth0       2027-01-07T14:05:00.000Z  2027-01-07T14:05:00.002Z  not recorded
+      eth0       2027-01-07T14:05:10.000Z  2027-01-07T14:05:30.000Z  not recorded
+
+      Gaps on eth1
+      interface  start                     end                       cause
+      eth1       2027-01-07T14:05:00.000Z  2027-01-07T14:05:06.300Z  couldn't start: too many files are open
+      eth1       2027-01-07T14:05:10.000Z  2027-01-07T14:05:30.000Z  not recorded
+
+      Gaps on wan0
+      interface  start                     end                       cause
+      wan0       2027-01-07T14:05:00.000Z  2027-01-07T14:05:30.000Z  not recorded
+
+      """
+  })
+}
+
+test "a slice that runs backward counts, and --top picks by the whole history's totals" {
+  history = """
+    flowsup history 4 9f3c0a71
+    slice eth0 2027-01-07T14:05:00.000Z 2027-01-07T14:05:05.000Z
+    udp [2001:db8::3]:53 [fd00::1c]:49179 1 500
+    tcp 10.0.0.2:49153 192.0.2.2:443 2 200
+    end
+    slice eth0 2027-01-07T14:05:05.000Z 2027-01-07T14:05:04.600Z
+    tcp 10.0.0.1:49152 192.0.2.1:443 5 900
+    tcp 10.0.0.2:49153 192.0.2.2:443 1 300
+    end
+    slice eth0 2027-01-07T14:05:04.600Z 2027-01-07T14:05:10.000Z
+    udp 10.0.0.1:49152 192.0.2.1:443 9 499
+    end
+
+    """
+
+  with_files([("h.txt", history)], () => {
+    expect report("h.txt --top 2") == """
+      History report
+      1 in 4 flows is sampled. Totals aren't scaled up, and gaps aren't filled.
+
+      Flows
+      protocol  endpoint          endpoint          packets  bytes
+      tcp       10.0.0.1:49152    192.0.2.1:443           5    900
+      udp       [2001:db8::3]:53  [fd00::1c]:49179        1    500
+
+      Interfaces
+      interface  from                      until                     packets  bytes  gaps
+      eth0       2027-01-07T14:05:00.000Z  2027-01-07T14:05:10.000Z       18   2399     0
+
+      Gaps on eth0
+      none
+
+      """
+  })
+}
+
+test "a window that ends as it starts is refused, even if its times are in different zones" {
+  with_files([("h.txt", one_slice)], () => {
+    expect refusal("h.txt --from 2027-01-07T15:05:00+01:00 --to 2027-01-07T14:05:00Z")
+      .contains("before")
   })
 }

@@ -12,6 +12,14 @@ pub const gap_line = "gap eth0 1970-01-01T00:00:02.000Z 1970-01-01T00:00:01.000Z
 
 pub fn slice_of(packets: Int) -> Text { "{slice_line}{flow_line.repeat(packets)}end\n" }
 
+pub const one_slice = """
+  flowsup history 4 9f3c0a71
+  slice eth0 2027-01-07T14:05:00.000Z 2027-01-07T14:05:05.000Z
+  tcp 10.0.0.1:49152 192.0.2.1:443 12 9000
+  end
+
+  """
+
 // The second run was cut short in its last slice.
 pub const two_runs = """
   flowsup history 4 9f3c0a71

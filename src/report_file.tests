@@ -6,6 +6,7 @@ import server/scenarios {
   becomes_true, main_host, power_loss, read_file, remove_file, run_command, set_disk_fault,
   start_command, wait, write_file,
 }
+import ./history_samples { one_slice }
 import ./machine { on_machine }
 import ./samples { rows_of, test_key_hex }
 import ./whole_runs { arguments, gap_count, reported_totals, saved_report, totals_outside_gaps }
@@ -86,19 +87,11 @@ test "a report file that can't be written is refused at the start" {
   })
 }
 
-const saved = """
-  flowsup history 4 9f3c0a71
-  slice eth0 2027-01-07T14:05:00.000Z 2027-01-07T14:05:05.000Z
-  tcp 10.0.0.1:49152 192.0.2.1:443 12 9000
-  end
-
-  """
-
 test "a history that's given as the report file is refused" {
   on_machine(() => {
-    write_file("h.txt", saved)
+    write_file("h.txt", one_slice)
     result = run_command("run eth0 --report h.txt --for 1s")
-    expect read_file("h.txt") == saved
+    expect read_file("h.txt") == one_slice
     expect result.exit_code == 2 and result.stdout == "" and Exec.calls.is_empty()
     expect result.stderr == "flowsup: the report can't be saved: the file h.txt is a history\n"
   })
@@ -146,7 +139,10 @@ test "whatever follows a history's opening, and under any name, every file stays
 
 test "any other file is replaced, even if it begins like a history" {
   on_machine(() => {
-    write_file("report", each("", "flowsup history", "flowsup history\n", " {saved}", "notes\n"))
+    write_file(
+      "report",
+      each("", "flowsup history", "flowsup history\n", " {one_slice}", "notes\n"),
+    )
     result = run_command("run eth0 --report report --for 1ms")
     expect result.exit_code == 0 and read_file("report") == result.stdout
   })
@@ -156,15 +152,15 @@ test "a history that takes the report's place during a run is kept, and capture 
   on_machine(() => {
     process = start_command("run eth0 --report report --for 2s --save-every {each(500ms, 1h)}")
     wait(700ms)
-    write_file("moved", saved)
+    write_file("moved", one_slice)
     main_host().run_function(() => io.rename("moved", "report"))
     wait(600ms)
-    expect read_file("report") == saved
+    expect read_file("report") == one_slice
     is_removed = each(false, true)
     if is_removed { remove_file("report") }
 
     expect process.wait_for_exit(5s) == if is_removed { 0 } else { 1 }
-    expect read_file("report") == if is_removed { process.stdout() } else { saved }
+    expect read_file("report") == if is_removed { process.stdout() } else { one_slice }
     expect process.stdout().ends_with("Gaps on eth0\nnone\n")
     expect is_removed or process.stderr().contains("is a history")
   })

@@ -2,7 +2,7 @@
 import io
 import sim
 import server/scenarios { main_host, run_command, write_file }
-import ./history_samples { first_line }
+import ./history_samples { first_line, one_slice }
 import ./machine { Files, refusal, report, with_files }
 
 with scenarios
@@ -269,6 +269,15 @@ test "a whole, older or trimmed copy is refused, whatever the window or the inte
   })
 }
 
+test "a file that begins with a slice at the times of another's gap is a copy" {
+  times = "2027-01-07T14:05:05.000Z 2027-01-07T14:05:06.000Z"
+  a = "{one_slice}gap eth0 {times} went silent\n"
+  b = "{first_line}slice eth0 {times}\ntcp 10.0.0.1:49152 192.0.2.1:443 1 60\nend\n"
+  with_files([("a.txt", a), ("b.txt", b)], () => {
+    expect refusal("a.txt b.txt").contains("of b.txt is also in a.txt, so a copy")
+  })
+}
+
 test "files that overlap in another way are reported, as is a copy of an unfinished slice" {
   a = """
     flowsup history 4 9f3c0a71
@@ -330,6 +339,35 @@ test "if all of the files are like that, the first is refused" {
   with_files(unused, () => {
     expect refusal("empty.txt begun.txt")
       == "flowsup: empty.txt: line 1 of the history is malformed\n"
+  })
+}
+
+test "a first line that's cut short in or after its rate needn't agree with the rest" {
+  files: Files = [
+    ("rate.txt", "flowsup history 10"),
+    ("space.txt", "flowsup history 10 "),
+    ("word.txt", "flowsup history 10 0b7e"),
+    ("new.txt", first_line),
+  ]
+
+  with_files(files, () => {
+    expect report("rate.txt space.txt word.txt new.txt") == """
+      History report
+      1 in 4 flows is sampled. Totals aren't scaled up, and gaps aren't filled.
+
+      Flows
+      none
+
+      Interfaces
+      none
+
+      """
+  })
+}
+
+test "a file that only opens like a history is refused" {
+  with_files([("h.txt", one_slice), ("essay.txt", "flowsup history of art")], () => {
+    expect refusal("h.txt essay.txt") == "flowsup: essay.txt: line 1 of the history is malformed\n"
   })
 }
 
