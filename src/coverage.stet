@@ -1,7 +1,5 @@
-// One interface's timeline: how far its traffic has been captured, and the gaps on the way.
-//
-// Times are kept as the clock gave them. If it's set back during a gap, that gap may end before it
-// starts, and it's still reported.
+// How far a run has captured one interface's traffic, and the gaps on the way.
+import ./span { Span }
 
 pub type Cause =
   | exited(code: Int)
@@ -14,21 +12,20 @@ pub type Cause =
   | unfinished_batch
   | clock_jumped
 
-pub data Gap { start: Moment, end: Moment, cause: Cause }
+// It's reported even if it ends before it starts.
+pub data Gap { span: Span, cause: Cause }
 
 pub type State =
   | starting  // The first child isn't ready yet.
   | capturing
   | down(Cause)  // A gap is open, and it began at `until`.
 
-// A stretch of time for which one child said that it had written everything.
-data Span { start: Moment, end: Moment }
-
 pub type Coverage {
   pub readonly state: State,
   pub readonly from: Moment,
   pub readonly until: Moment,
   pub readonly closed_gaps: List<Gap>,
+  // For each of these, one child said that it had written everything.
   confirmed: ProofOnly<List<Span>>,
 }
   // No time goes missing in silence.
@@ -43,7 +40,7 @@ spec fn is_in_span(spans: [Span], time: Moment) -> Bool {
 }
 
 spec fn is_in_gap(gaps: [Gap], time: Moment) -> Bool {
-  any gap in gaps { gap.start <= time < gap.end }
+  any gap in gaps { gap.span.start <= time < gap.span.end }
 }
 
 pub fn Coverage.new(now: Moment) -> Coverage {
@@ -59,14 +56,14 @@ pub fn Coverage.resume(edit self, time: Moment) {
 
   claim @state is :capturing and @until == time and @confirmed == old @confirmed
   claim if old @state is :down(cause) {
-    @closed_gaps == old @closed_gaps + [Gap { start: old @until, end: time, cause }]
+    @closed_gaps == old @closed_gaps + [Gap { span: Span(old @until, time), cause }]
       and @from == old @from
   } else {
     @closed_gaps == old @closed_gaps and @from == time
   }
 
   if @state is :down(cause) {
-    @closed_gaps.push(Gap { start: @until, end: time, cause })
+    @closed_gaps.push(Gap { span: Span(@until, time), cause })
   } else {
     @from = time
   }
@@ -79,10 +76,10 @@ pub fn Coverage.resume(edit self, time: Moment) {
 pub fn Coverage.confirm(edit self, time: Moment) {
   require @state is :capturing
 
-  claim @confirmed == old @confirmed + [Span { start: old @until, end: time }] and @until == time
+  claim @confirmed == old @confirmed + [Span(old @until, time)] and @until == time
   claim @state is :capturing and @closed_gaps == old @closed_gaps and @from == old @from
 
-  @confirmed = proof_only(@confirmed + [Span { start: @until, end: time }])
+  @confirmed = proof_only(@confirmed + [Span(@until, time)])
   @until = time
 }
 
@@ -104,13 +101,13 @@ pub fn Coverage.gaps(self, now: Moment) -> List<Gap> {
   }
 
   claim if @state is :down(cause) {
-    result == @closed_gaps + [Gap { start: @until, end: now, cause }]
+    result == @closed_gaps + [Gap { span: Span(@until, now), cause }]
   } else {
     result == @closed_gaps
   }
 
   :down(cause) = @state else return @closed_gaps
-  @closed_gaps + [Gap { start: @until, end: now, cause }]
+  @closed_gaps + [Gap { span: Span(@until, now), cause }]
 }
 
 pub fn Cause.describe(self) -> Text {

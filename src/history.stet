@@ -14,6 +14,7 @@ import ./coverage { Gap }
 import ./flow { Flow, Header, Protocol }
 import ./ledger { Total }
 import ./sampling { Rate }
+import ./span { Span }
 
 pub const opening = "flowsup history "
 
@@ -29,15 +30,9 @@ pub const max_first_line_bytes =
 pub data Sampling { rate: Rate, key_word: Text }
 
 // One interface's traffic between two confirmed times.
-pub data TimeSlice { start: Moment, end: Moment, totals: Map<Flow, Total> }
+pub data TimeSlice { span: Span, totals: Map<Flow, Total> }
 
 pub type Record = slice(TimeSlice) | gap(Gap)
-
-// Times are as the clock gave them, so a span may end before it starts.
-pub data Span { start: Moment, end: Moment }
-
-pub fn Span.earlier(self) -> Moment { min(@start, @end) }
-pub fn Span.later(self) -> Moment { max(@start, @end) }
 
 // Any line but the first.
 pub type Line =
@@ -51,18 +46,18 @@ pub fn Sampling.line(self) -> Text { "{opening}{@rate} {@key_word}\n" }
 pub fn Record.text(self, interface: Str) -> Text {
   match self {
     :slice(slice) => {
-      var text = "slice {interface} {span_text(slice.start, slice.end)}\n"
+      var text = "slice {interface} {span_text(slice.span)}\n"
       for flow, total in slice.totals {
         text.add("{flow.protocol.name} {flow.low} {flow.high} {total.packets} {total.bytes}\n")
       }
 
       text + "end\n"
     }
-    :gap(gap) => "gap {interface} {span_text(gap.start, gap.end)} {gap.cause.describe()}\n"
+    :gap(gap) => "gap {interface} {span_text(gap.span)} {gap.cause.describe()}\n"
   }
 }
 
-fn span_text(start: Moment, end: Moment) -> Text { "{time.format_ms(start)} {time.format_ms(end)}" }
+fn span_text(span: Span) -> Text { "{time.format_ms(span.start)} {time.format_ms(span.end)}" }
 
 pub fn parse_first_line(line: [u8]) -> Sampling? {
   ["flowsup", "history", rate, key_word] = (try line.utf8()).split(' ').list() else return none
@@ -109,9 +104,7 @@ fn parse_word(text: Str) -> Text? {
   if is_one_word(text) { text } else { none }
 }
 
-fn parse_span(start: Str, end: Str) -> Span? {
-  Span { start: try time.parse(start), end: try time.parse(end) }
-}
+fn parse_span(start: Str, end: Str) -> Span? { Span(try time.parse(start), try time.parse(end)) }
 
 // A figure is a sum of a child's lines, so it may not fit in an Int.
 fn parse_figure(digits: Str) -> i128? {

@@ -1,13 +1,13 @@
 import ./coverage { Cause }
-import ./samples { at, tcp }
+import ./samples { span, tcp }
 
 const times = "1970-01-01T00:00:01.000Z 1970-01-01T00:00:02.500Z"
 
 test "slices and gaps are written in the history's format" {
   flow = tcp("192.0.2.1:443", "10.0.0.1:49152").flow()
   totals = Map.of_pairs([(flow, Total { packets: 12, bytes: 9000 })])
-  slice = TimeSlice { start: at(1000), end: at(2500), totals }
-  gap = Gap { start: at(1000), end: at(2500), cause: :exited(70) }
+  slice = TimeSlice { span: span(1000, 2500), totals }
+  gap = Gap { span: span(1000, 2500), cause: :exited(70) }
 
   expect Sampling { rate: 4, key_word: "9f3c0a71" }.line() == "flowsup history 4 9f3c0a71\n"
   expect Record.slice(slice).text("eth0")
@@ -20,18 +20,17 @@ test "a slice reads back" (start: u32, end: u32, flows: List<(Header, u64, u32)>
     (header.flow(), Total { packets, bytes: i128(bytes) * Int.max_value() })
   })
 
-  text = Record.slice(TimeSlice { start: at(start), end: at(end), totals }).text("end")
+  text = Record.slice(TimeSlice { span: span(start, end), totals }).text("end")
   expect text.lines().map(line => parse_line(line) else panic("{line} is malformed"))
-    == [Line.slice("end", Span { start: at(start), end: at(end) })]
+    == [Line.slice("end", span(start, end))]
       + totals.map((flow, total) => Line.flow(flow, total))
       + [Line.end]
 }
 
 test "a gap reads back" (start: u32, end: u32, code: Int) {
   cause: Cause = each(:exited(code), :not_started("it isn't a program"), :went_silent)
-  text = Record.gap(Gap { start: at(start), end: at(end), cause }).text("eth0")
-  expect parse_line(text.trim_suffix("\n"))
-    == :gap("eth0", Span { start: at(start), end: at(end) }, cause.describe())
+  text = Record.gap(Gap { span: span(start, end), cause }).text("eth0")
+  expect parse_line(text.trim_suffix("\n")) == :gap("eth0", span(start, end), cause.describe())
 }
 
 test "a first line has a rate and one word" {

@@ -1,5 +1,6 @@
 // Decides how several files make one history: whether they belong together, and in what order.
-import ./history { Line, Sampling, Span }
+import ./history { Line, Sampling }
+import ./span { Span }
 
 // This is the same under each of a file's names.
 pub data FileId { device: Int, inode: Int }

@@ -1,9 +1,10 @@
 // Cuts one interface's counted lines into slices, and keeps them and its gaps until the next save.
 import ./coverage { Gap }
 import ./flow { Flow }
-import ./history { Record, Span, TimeSlice }
+import ./history { Record, TimeSlice }
 import ./ledger { Total }
 import ./lines { FlowLine }
+import ./span { Span }
 
 pub type Recorder {
   finished: List<Record> = [],
@@ -54,9 +55,9 @@ pub fn Recorder.confirm(edit self, batch: Span) {
   totals = replace(edit @unconfirmed, Map())
   if edit @open is some(slice) {
     add_all(edit slice.totals, totals)
-    slice.end = batch.end
+    slice.span.end = batch.end
   } else {
-    @open = TimeSlice { start: batch.start, end: batch.end, totals }
+    @open = TimeSlice { span: batch, totals }
   }
 }
 
@@ -71,7 +72,7 @@ pub fn Recorder.interrupt(edit self, gap_start: Moment) {
   @close_slice()
   if @unconfirmed.is_empty() { return }
   totals = replace(edit @unconfirmed, Map())
-  @finished.push(:slice(TimeSlice { start: gap_start, end: gap_start, totals }))
+  @finished.push(:slice(TimeSlice { span: Span(gap_start, gap_start), totals }))
 }
 
 pub fn Recorder.add_gap(edit self, gap: Gap) { @finished.push(:gap(gap)) }
@@ -81,7 +82,7 @@ pub fn Recorder.add_gap(edit self, gap: Gap) { @finished.push(:gap(gap)) }
 // captured.
 pub fn Recorder.mark_open_gap(edit self, gap_start: Moment) {
   if @has_given_records or not @finished.is_empty() { return }
-  @finished.push(:slice(TimeSlice { start: gap_start, end: gap_start, totals: Map() }))
+  @finished.push(:slice(TimeSlice { span: Span(gap_start, gap_start), totals: Map() }))
 }
 
 // Returns all that's ready to be saved, and forgets it. Unconfirmed lines wait for the next time.

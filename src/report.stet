@@ -147,14 +147,14 @@ fn gap_rows(shard: Shard, now: Moment) -> List<Row> {
   // Below the headings, there's one row for each gap, with its interface, start and end.
   claim result.size == 1 + shard.coverage.gaps(now).size
   claim every index, gap in shard.coverage.gaps(now) {
-    shows_span(result[1 + index], shard.interface, gap.start, gap.end)
+    shows_span(result[1 + index], shard.interface, gap.span.start, gap.span.end)
   }
 
   gaps = shard.coverage.gaps(now)
   var rows: List<Row> = [["interface", "start", "end", "cause"]]
   for index, gap in gaps {
     is_open = shard.coverage.state is :down(_) and index == gaps.size - 1
-    rows.push([shard.interface, stamp(gap.start), stamp(gap.end), describe(gap, is_open)])
+    rows.push([shard.interface, stamp(gap.span.start), stamp(gap.span.end), describe(gap, is_open)])
   }
 
   rows

@@ -2,6 +2,7 @@
 import addr
 import ./flow { Header }
 import ./sampling { SecretKey }
+import ./span { Span }
 
 pub const test_key_hex = "000102030405060708090a0b0c0d0e0f"
 pub const test_key = key_of([0, 1, 2, 3, 4, 5, 6, 7, 8, 9, 10, 11, 12, 13, 14, 15])
@@ -19,6 +20,7 @@ pub fn tcp(source: Str, destination: Str) -> Header {
 }
 
 pub fn at(ms: Int) -> Moment { Moment.from_ms(ms) }
+pub fn span(start_ms: Int, end_ms: Int) -> Span { Span(at(start_ms), at(end_ms)) }
 
 // A child's line for one packet.
 pub fn flow(number: Int, bytes: Int) -> Text {

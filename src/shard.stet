@@ -5,11 +5,12 @@ import system
 import time
 import ./coverage { Cause, Coverage, Gap }
 import ./flow { Flow }
-import ./history { Record, Span }
+import ./history { Record }
 import ./ledger { Ledger }
 import ./lines { Count, Message }
 import ./reading { Reading }
 import ./recorder { Measure, Recorder, amount, amount_in }
+import ./span { Span }
 
 const first_restart_delay = 100ms
 const longest_restart_delay = 5s
@@ -62,7 +63,7 @@ pub type Shard {
           and @coverage.until == old @coverage.until
           and @coverage.closed_gaps == old @coverage.closed_gaps)
         or (@coverage.closed_gaps.get(old @coverage.closed_gaps.size) is some(gap)
-          and gap.start == old @coverage.until
+          and gap.span.start == old @coverage.until
           and gap.cause == cause)
     }
   }
@@ -161,7 +162,7 @@ fn Shard.handle(edit self, edit ledger: Ledger, message: Message) {
   claim if old @coverage.state is :capturing and message is :jumped(time) {
     @coverage.closed_gaps
       == old @coverage.closed_gaps
-        + [Gap { start: old @coverage.until, end: time, cause: :clock_jumped }]
+        + [Gap { span: Span(old @coverage.until, time), cause: :clock_jumped }]
   }
 
   // The history gets just what the totals get.
@@ -185,9 +186,7 @@ fn Shard.handle(edit self, edit ledger: Ledger, message: Message) {
         @record_gap(:clock_jumped)
         @resume(until)
       } else {
-        if edit @recorder is some(recorder) {
-          recorder.confirm(Span { start: @coverage.until, end: until })
-        }
+        if edit @recorder is some(recorder) { recorder.confirm(Span(@coverage.until, until)) }
 
         @coverage.confirm(until)
       }
@@ -284,7 +283,7 @@ pub fn Shard.take_records(edit self, run_end: Moment?) -> List<Record> {
   edit recorder = @recorder else return []
   if @coverage.state is :down(cause) {
     match run_end {
-      some(end) => recorder.add_gap(Gap { start: @coverage.until, end, cause })
+      some(end) => recorder.add_gap(Gap { span: Span(@coverage.until, end), cause })
       none => recorder.mark_open_gap(@coverage.until)
     }
   }
@@ -308,7 +307,7 @@ fn Shard.resume(edit self, since: Moment) {
   if @coverage.state is :down(cause) {
     log_gap(@interface, @coverage.until, " ended at {time.format_ms(since)}")
     if edit @recorder is some(recorder) {
-      recorder.add_gap(Gap { start: @coverage.until, end: since, cause })
+      recorder.add_gap(Gap { span: Span(@coverage.until, since), cause })
     }
   }
 

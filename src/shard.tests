@@ -2,7 +2,7 @@ import system { FakeLog }
 import ./coverage { Gap }
 import ./history
 import ./ledger { Total }
-import ./samples { at, flow }
+import ./samples { at, flow, span }
 import ./summary { Query, Summary }
 import ./timeline { ListedGap, Window }
 
@@ -48,7 +48,7 @@ test "wherever a crash cuts a batch, just its whole lines count, and the gap cov
   _ = rig.restart()
   rig.write("ready 600\n{flow(rig.ledger.next_number("eth0"), 30)}")
   expect rig.bytes() == if cut >= line.size { 2130 } else { 130 }
-  expect rig.gaps() == [Gap { start: at(200), end: at(600), cause: :killed(9) }]
+  expect rig.gaps() == [Gap { span: span(200, 600), cause: :killed(9) }]
 }
 
 test "lines that a restarted child writes again aren't counted again" {
@@ -69,7 +69,7 @@ test "a child that misbehaves is abandoned, and a gap covers what it writes afte
   var rig = Rig()
   rig.write("ready 1\n{flow(1, 100)}until 200\n{output}{flow(2, 20)}until 400\n")
   expect rig.shard.child is :abandoned and rig.bytes() == 100
-  expect rig.gaps() == [Gap { start: at(200), end: at(999), cause }]
+  expect rig.gaps() == [Gap { span: span(200, 999), cause }]
 }
 
 test "a line is refused as soon as it's too long, even if it never ends" {
@@ -77,7 +77,7 @@ test "a line is refused as soon as it's too long, even if it never ends" {
   rig.write("ready 1\nuntil 200\n")
   for _ in 0..100 { rig.write("x".repeat(10)) }
   expect rig.shard.child is :abandoned
-  expect rig.gaps() == [Gap { start: at(200), end: at(999), cause: :bad_line }]
+  expect rig.gaps() == [Gap { span: span(200, 999), cause: :bad_line }]
 }
 
 test "a line may have 512 bytes with its newline, however it's split" {
@@ -94,7 +94,7 @@ test "a line may have 512 bytes with its newline, however it's split" {
 test "a child has to be ready before it writes anything else" {
   var rig = Rig()
   rig.write(each(flow(1, 100), "until 200\n"))
-  expect rig.bytes() == 0 and rig.gaps() == [Gap { start: at(0), end: at(999), cause: :bad_line }]
+  expect rig.bytes() == 0 and rig.gaps() == [Gap { span: span(0, 999), cause: :bad_line }]
 }
 
 test "only a clean exit that was asked for leaves no gap" {
@@ -163,11 +163,11 @@ test "wherever a child's output ends, a clean stop has a gap just if something w
   rig.shard.child_ended(:exited(0), true, rig.now)
 
   expect rig.bytes() == number
-  expect rig.gaps().map(gap => (gap.start, gap.end, gap.cause.describe()))
+  expect rig.gaps().map(gap => (gap.span, gap.cause.describe()))
     == if output.size == confirmed_size {
       []
     } else {
-      [(confirmed, at(999), "left its last batch unfinished")]
+      [(Span(confirmed, at(999)), "left its last batch unfinished")]
     }
 }
 
@@ -175,8 +175,8 @@ test "wherever a child's output ends, a clean stop has a gap just if something w
 fn Rig.save(edit self, run_end: Moment? = none) -> List<Text> {
   @shard.take_records(run_end).map(record => match record {
     :slice(slice) =>
-      "{slice.start.ms()}-{slice.end.ms()} {slice.totals.map((_, total) => total.bytes)}"
-    :gap(gap) => "{gap.start.ms()}-{gap.end.ms()} {gap.cause.describe()}"
+      "{slice.span.start.ms()}-{slice.span.end.ms()} {slice.totals.map((_, total) => total.bytes)}"
+    :gap(gap) => "{gap.span.start.ms()}-{gap.span.end.ms()} {gap.cause.describe()}"
   })
 }
 
@@ -242,13 +242,13 @@ test "whatever a child does and whenever the saves come, the records match the r
   for record in records {
     match record {
       :slice(slice) => {
-        expect slice.start == time
-        time = slice.end
+        expect slice.span.start == time
+        time = slice.span.end
         bytes += slice.totals.values().sum(total => total.bytes)
       }
       :gap(gap) => {
-        expect gap.start == time
-        time = gap.end
+        expect gap.span.start == time
+        time = gap.span.end
         gaps.push(gap)
       }
     }
@@ -283,9 +283,9 @@ test "whatever a child does, each save shows all the time down, and each ended g
     coverage = rig.shard.coverage
     if coverage.state is :down(_) {
       gaps = listed_gaps(saved, Window { from: at(-1), to: at(999) }) else panic("there's no row")
-      expect gaps.last()?.span == Span { start: coverage.until, end: at(999) }
+      expect gaps.last()?.span == Span(coverage.until, at(999))
       expect gaps.filter(gap => gap.cause != "not recorded") == coverage.closed_gaps.map(gap => {
-        ListedGap { span: Span { start: gap.start, end: gap.end }, cause: gap.cause.describe() }
+        ListedGap { span: gap.span, cause: gap.cause.describe() }
       })
     }
   }

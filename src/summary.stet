@@ -1,7 +1,8 @@
 // Adds up one window of a history, a line at a time, and keeps nothing of the rest.
 import ./flow { Flow }
-import ./history { Line, Span }
+import ./history { Line }
 import ./ledger { Total }
+import ./span { Span }
 import ./timeline { Timeline, Window }
 
 pub data Query { window: Window, interface: Text? = none }

@@ -1,13 +1,12 @@
 // Compares summaries with a plain model, which holds the whole history and works from its rules.
 import ./history_samples { Ms, Name, Port, query_of }
-import ./samples { at, tcp }
+import ./samples { at, span, tcp }
 import ./timeline { ListedGap }
 
 type Kind = slice(List<(Port, u8)>) | gap
 data Entry { interface: Name, start: Ms, end: Ms, kind: Kind }
 
 fn flow_to(port: Port) -> Flow { tcp("10.0.0.1:1", "10.0.0.2:{port}").flow() }
-fn span(start: Int, end: Int) -> Span { Span { start: at(start), end: at(end) } }
 
 fn summarize(entries: [Entry], from: Ms?, to: Ms?, only: Name? = none) -> Summary {
   var summary = Summary.new(query_of(from, to, only))

@@ -1,5 +1,5 @@
 // What a window shows of one interface's time: how far it reaches, and the gaps on the way.
-import ./history { Span }
+import ./span { Span }
 
 // An end that's none sets no limit.
 pub data Window { from: Moment? = none, to: Moment? = none }
@@ -118,9 +118,7 @@ fn Timeline.skip_to(edit self, time: Moment) {
   claim @last_end == time and @slices == old @slices and @window == old @window
 
   if @last_end is none { @last_end = min(@window.from else time, time) }
-  if @last_end is some(end) and end != time {
-    @pass_gap(Span { start: end, end: time }, not_recorded)
-  }
+  if @last_end is some(end) and end != time { @pass_gap(Span(end, time), not_recorded) }
 }
 
 fn Timeline.pass_gap(edit self, span: Span, cause: Str) {
@@ -137,6 +135,6 @@ fn Timeline.pass_gap(edit self, span: Span, cause: Str) {
 }
 
 fn widened(extent: Span?, span: Span) -> Span {
-  shown = extent else Span { start: span.start, end: span.start }
+  shown = extent else Span(span.start, span.start)
   Span { start: min(shown.start, span.earlier()), end: max(shown.end, span.later()) }
 }
