@@ -34,12 +34,19 @@ pub data TimeSlice { span: Span, totals: Map<Flow, Total> }
 
 pub type Record = slice(TimeSlice) | gap(Gap)
 
+// Where and when a slice or a gap was. A copy of its file has the same.
+pub data InterfaceSpan { interface: Text, span: Span }
+
 // Any line but the first.
-pub type Line =
-  | slice(interface: Text, Span)
-  | flow(Flow, Total)
-  | end
-  | gap(interface: Text, Span, cause: Text)
+pub type Line = slice(InterfaceSpan) | flow(Flow, Total) | end | gap(InterfaceSpan, cause: Text)
+
+// Returns none unless the line begins a slice or is a gap.
+pub fn Line.interface_span(self) -> read InterfaceSpan? {
+  match self {
+    :slice(record) | :gap(record, _) => record
+    :flow(_, _) | :end => none
+  }
+}
 
 pub fn Sampling.line(self) -> Text { "{opening}{@rate} {@key_word}\n" }
 
@@ -73,12 +80,11 @@ pub fn parse_line(line: [u8]) -> Line? {
   words = (try line.utf8()).split(' ').list()
   match words {
     ["end"] => :end
-    ["slice", interface, start, end] =>
-      :slice(try parse_word(interface), try parse_span(start, end))
+    ["slice", interface, start, end] => :slice(try parse_interface_span(interface, start, end))
     ["gap", interface, start, end, ..] => {
       cause = words[4..].join(" ")
       if cause.is_blank() or cause.chars.any(c => c.is_unsafe_to_print()) { return none }
-      :gap(try parse_word(interface), try parse_span(start, end), cause)
+      :gap(try parse_interface_span(interface, start, end), cause)
     }
     [protocol, source, destination, packets, bytes] => {
       header = Header {
@@ -104,7 +110,12 @@ fn parse_word(text: Str) -> Text? {
   if is_one_word(text) { text } else { none }
 }
 
-fn parse_span(start: Str, end: Str) -> Span? { Span(try time.parse(start), try time.parse(end)) }
+fn parse_interface_span(interface: Str, start: Str, end: Str) -> InterfaceSpan? {
+  InterfaceSpan {
+    interface: try parse_word(interface),
+    span: Span(try time.parse(start), try time.parse(end)),
+  }
+}
 
 // A figure is a sum of a child's lines, so it may not fit in an Int.
 fn parse_figure(digits: Str) -> i128? {

@@ -22,7 +22,7 @@ test "a slice reads back" (start: u32, end: u32, flows: List<(Header, u64, u32)>
 
   text = Record.slice(TimeSlice { span: span(start, end), totals }).text("end")
   expect text.lines().map(line => parse_line(line) else panic("{line} is malformed"))
-    == [Line.slice("end", span(start, end))]
+    == [Line.slice(InterfaceSpan { interface: "end", span: span(start, end) })]
       + totals.map((flow, total) => Line.flow(flow, total))
       + [Line.end]
 }
@@ -30,7 +30,8 @@ test "a slice reads back" (start: u32, end: u32, flows: List<(Header, u64, u32)>
 test "a gap reads back" (start: u32, end: u32, code: Int) {
   cause: Cause = each(:exited(code), :not_started("it isn't a program"), :went_silent)
   text = Record.gap(Gap { span: span(start, end), cause }).text("eth0")
-  expect parse_line(text.trim_suffix("\n")) == :gap("eth0", span(start, end), cause.describe())
+  expect parse_line(text.trim_suffix("\n"))
+    == :gap(InterfaceSpan { interface: "eth0", span: span(start, end) }, cause.describe())
 }
 
 test "a first line has a rate and one word" {

@@ -13,7 +13,7 @@ const block_bytes = 4096
 pub fn saved_size(file: io.File) -> Size {
   lines_end = last_line_start(file, intact_size(file), [""])
   record_start = last_line_start(file, lines_end, ["slice ", "gap ", "end\n"])
-  if parsed_line_at(file, record_start) is some(:slice(_, _)) { record_start } else { lines_end }
+  if parsed_line_at(file, record_start) is some(:slice(_)) { record_start } else { lines_end }
 }
 
 // A power cut may lose one sector of a save and keep later ones. The lost one ends with zeros,
@@ -35,7 +35,7 @@ fn intact_size(file: io.File) -> Size {
 // Returns true if a slice or a gap can follow the line that ends at `end`.
 pub fn is_between_records(file: io.File, end: Size) -> Bool {
   start = last_line_start(file, end - 1, [""])
-  start == 0 or parsed_line_at(file, start) is some(:end | :gap(_, _, _))
+  start == 0 or parsed_line_at(file, start) is some(:end | :gap(_, _))
 }
 
 // Returns true if a run that was cut short as it started a history could have left this file.

@@ -1,23 +1,11 @@
 // Decides how several files make one history: whether they belong together, and in what order.
-import ./history { Line, Sampling }
-import ./span { Span }
+import ./history { InterfaceSpan, Sampling }
 
 // This is the same under each of a file's names.
 pub data FileId { device: Int, inode: Int }
 
-// A slice or a gap has the same one in a copy of its file.
-pub data RecordId { interface: Text, span: Span }
-
-// Returns none unless the line begins a slice or is a gap.
-pub fn record_id(line: Line) -> RecordId? {
-  match line {
-    :slice(interface, span) | :gap(interface, span, _) => RecordId { interface, span }
-    :flow(_, _) | :end => none
-  }
-}
-
 // One file of a history, and its first slice or gap, if it has one.
-pub data Part { file: Text, id: FileId, sampling: Sampling, first: RecordId? }
+pub data Part { file: Text, id: FileId, sampling: Sampling, first: InterfaceSpan? }
 
 fn Part.start(self) -> Moment? { @first.map(record => record.span.start) }
 
@@ -63,8 +51,8 @@ pub Copied is Shown {
 
 // The parts, by their first slice or gap. That's enough to find a copy, and takes no more memory
 // for large files.
-pub type Beginnings { by_first: Map<RecordId?, List<Part>>, parts: ProofOnly<List<Part>> }
-  claim every record: RecordId {
+pub type Beginnings { by_first: Map<InterfaceSpan?, List<Part>>, parts: ProofOnly<List<Part>> }
+  claim every record: InterfaceSpan {
     (@by_first.get(record) else []) == @parts.filter(part => part.first == record)
   }
 
@@ -75,7 +63,7 @@ pub fn Beginnings.new(parts: [Part]) -> Beginnings {
 }
 
 // Call this for each slice and gap that `holder` has.
-pub fn Beginnings.refuse_copy(self, holder: Part, record: RecordId) {
+pub fn Beginnings.refuse_copy(self, holder: Part, record: InterfaceSpan) {
   claim fails == any part in @parts { part.first == record and part.id != holder.id }
 
   alike = @by_first.get(record) else return

@@ -5,7 +5,7 @@ fn starting_at(times: [Int?]) -> List<Part> {
   var parts = List<Part>()
   for inode, ms in times {
     id = FileId { device: 1, inode }
-    first = ms.map(time => RecordId { interface: "eth0", span: span(time, 99) })
+    first = ms.map(time => InterfaceSpan { interface: "eth0", span: span(time, 99) })
     parts.push(Part { ..sampled("history", 4, "k"), id, first })
   }
 

@@ -2,7 +2,7 @@
 import io
 import ./history
 import ./history_end
-import ./history_parts { Beginnings, FileId, Part, RecordId }
+import ./history_parts { Beginnings, FileId, Part }
 import ./sampling { Rate }
 import ./summary { LineProblem, Query, Summary }
 
@@ -86,17 +86,17 @@ fn SavedFile.part(self) -> Part {
 
   second_line = history_end.next_line(edit reader) else fail @bad_line(2)
   line = history.parse_line(second_line) else fail @bad_line(2)
-  Part { ..part, first: history_parts.record_id(line) else fail @bad_line(2) }
+  Part { ..part, first: line.interface_span() else fail @bad_line(2) }
 }
 
 fn SavedFile.add_to(self, edit summary: Summary, part: Part, beginnings: Beginnings) {
   // No slice or gap is taken until it's known not to be the first of another file.
   claim before Summary.add(_, line) {
-    if line is :slice(interface, span) | :gap(interface, span, _) {
+    if line is :slice(taken) | :gap(taken, _) {
       last Beginnings.refuse_copy(searched, holder, record) returned _
         and identical(searched, beginnings)
         and holder == part
-        and record == RecordId { interface, span }
+        and record == taken
     }
   }
 
@@ -106,7 +106,7 @@ fn SavedFile.add_to(self, edit summary: Summary, part: Part, beginnings: Beginni
     while reader.fill(1) > 0 {
       text = history_end.next_line(edit reader) else fail LineProblem.malformed
       line = history.parse_line(text) else fail LineProblem.malformed
-      if history_parts.record_id(line) is some(record) { beginnings.refuse_copy(part, record) }
+      if line.interface_span() is some(record) { beginnings.refuse_copy(part, record) }
       summary.add(line)
       number += 1
     }

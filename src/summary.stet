@@ -1,8 +1,7 @@
 // Adds up one window of a history, a line at a time, and keeps nothing of the rest.
 import ./flow { Flow }
-import ./history { Line }
+import ./history { InterfaceSpan, Line }
 import ./ledger { Total }
-import ./span { Span }
 import ./timeline { Timeline, Window }
 
 pub data Query { window: Window, interface: Text? = none }
@@ -14,17 +13,15 @@ pub table LineProblem | message: LogLine {
   too_large           | "makes a total too large"
 }
 
-pub data SliceLine { interface: Text, span: Span }
-
 // A flow line, and the slice that it's in.
-pub data Figure { slice: SliceLine, flow: Flow, total: Total }
+pub data Figure { slice: InterfaceSpan, flow: Flow, total: Total }
 
 // A slice that starts before the window and reaches into it, with its whole totals.
-pub data EarlierSlice { slice: SliceLine, total: Total = Total {} }
+pub data EarlierSlice { slice: InterfaceSpan, total: Total = Total {} }
 
 pub type Summary {
   query: Query,
-  open_slice: SliceLine? = none,  // The slice whose `end` hasn't come yet.
+  open_slice: InterfaceSpan? = none,  // The slice whose `end` hasn't come yet.
   pub readonly totals: Map<Flow, Total> = Map(),
   pub readonly interfaces: Map<Text, InterfaceSummary> = Map(),
   pub readonly earlier: List<EarlierSlice> = [],
@@ -85,22 +82,18 @@ pub fn Summary.add(edit self, line: Line) {
     @figures == old @figures
   }
 
-  claim if succeeds and line is :slice(interface, span) {
-    @open_slice == SliceLine { interface, span }
-  }
-
+  claim if succeeds and line is :slice(slice) { @open_slice == slice }
   claim if line is :flow(_, _) { @open_slice == old @open_slice }
   claim @query == old @query
 
   match (@open_slice, line) {
-    (none, :slice(interface, span)) => {
-      if @query.includes(interface) { @timeline(interface).add_slice(span) }
-      slice = SliceLine { interface, span }
+    (none, :slice(slice)) => {
+      if @query.includes(slice.interface) { @timeline(slice.interface).add_slice(slice.span) }
       if @query.lists_as_earlier(slice) { @earlier.push(EarlierSlice { slice }) }
       @open_slice = slice
     }
-    (none, :gap(interface, span, cause)) => {
-      if @query.includes(interface) { @timeline(interface).add_gap(span, cause) }
+    (none, :gap(gap, cause)) => {
+      if @query.includes(gap.interface) { @timeline(gap.interface).add_gap(gap.span, cause) }
     }
     (some(slice), :flow(flow, total)) => {
       if @query.includes(slice.interface) and @query.window.counts(slice.span) {
@@ -140,7 +133,7 @@ pub fn Summary.finish(edit self) {
 
 fn Query.includes(self, interface: Str) -> Bool { @interface is none or @interface == interface }
 
-fn Query.lists_as_earlier(self, slice: SliceLine) -> Bool {
+fn Query.lists_as_earlier(self, slice: InterfaceSpan) -> Bool {
   @window.begins_inside(slice.span) and @includes(slice.interface)
 }
 

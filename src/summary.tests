@@ -8,15 +8,23 @@ data Entry { interface: Name, start: Ms, end: Ms, kind: Kind }
 
 fn flow_to(port: Port) -> Flow { tcp("10.0.0.1:1", "10.0.0.2:{port}").flow() }
 
+fn on_eth0(start: Ms, end: Ms) -> InterfaceSpan {
+  InterfaceSpan { interface: "eth0", span: span(start, end) }
+}
+
+fn Entry.interface_span(self) -> InterfaceSpan {
+  InterfaceSpan { interface: @interface.name, span: span(@start, @end) }
+}
+
 fn summarize(entries: [Entry], from: Ms?, to: Ms?, only: Name? = none) -> Summary {
   var summary = Summary.new(query_of(from, to, only))
   for entry in entries {
     :slice(flows) = entry.kind else {
-      summary.add(:gap(entry.interface.name, span(entry.start, entry.end), "went silent"))
+      summary.add(:gap(entry.interface_span(), "went silent"))
       continue
     }
 
-    summary.add(:slice(entry.interface.name, span(entry.start, entry.end)))
+    summary.add(:slice(entry.interface_span()))
     for (port, bytes) in flows {
       summary.add(:flow(flow_to(port), Total { packets: 1, bytes }))
     }
@@ -74,7 +82,7 @@ test "a summary agrees with the model" (all: List<Entry>, from: Ms?, to: Ms?, on
   })
 
   expect summary.earlier == earlier.map(entry => EarlierSlice {
-    slice: SliceLine { interface: entry.interface.name, span: span(entry.start, entry.end) },
+    slice: entry.interface_span(),
     total: total_of_flows(flows_of([entry])),
   })
 
@@ -114,12 +122,12 @@ test "adjoining windows add up to the whole history" (entries: List<Entry>, a: M
 }
 
 test "a line that's out of place is malformed, even on an interface that's left out" {
-  slice = Line.slice("eth0", span(0, 1))
+  slice = Line.slice(on_eth0(0, 1))
   lines: List<Line> = each(
     [:end],
     [:flow(flow_to(1), Total {})],
     [slice, slice],
-    [slice, :gap("eth0", span(1, 2), "went silent")],
+    [slice, :gap(on_eth0(1, 2), "went silent")],
   )
 
   var summary = Summary.new(Query { window: Window {}, interface: each("eth0", "eth1") })
@@ -129,7 +137,7 @@ test "a line that's out of place is malformed, even on an interface that's left 
 
 test "a total that doesn't fit is refused" {
   var summary = Summary.new(Query { window: Window { from: each(none, at(1)) } })
-  summary.add(:slice("eth0", span(0, 2)))
+  summary.add(:slice(on_eth0(0, 2)))
   summary.add(:flow(flow_to(1), Total { packets: i128.max_value(), bytes: i128.max_value() }))
   more = each(Total { packets: 1 }, Total { bytes: 1 })
   expect summary.add(:flow(flow_to(each(1, 2)), more)) fails :too_large
