@@ -12,9 +12,9 @@ import addr
 import time
 import ./coverage { Gap }
 import ./flow { Flow, Header, Protocol }
-import ./ledger { Total }
 import ./sampling { Rate }
 import ./span { Span }
+import ./total { Total }
 
 pub const opening = "flowsup history "
 

@@ -1,9 +1,7 @@
 // The merged totals. The only way to change one is to add a shard's next flow line.
 import ./flow { Flow }
 import ./lines { Count, FlowLine, LineNumber }
-
-// An i128 can't be overflowed by any number of lines that a machine could write.
-pub data Total { packets: i128 = 0, bytes: i128 = 0 }
+import ./total { Total, add_to_flow }
 
 pub type Verdict =
   | counted
@@ -74,9 +72,7 @@ pub fn Ledger.add(edit self, interface: Text, line: FlowLine) -> Verdict {
   if line.number < expected { return :repeated }
   if line.number > expected { return :skips_ahead }
 
-  edit total = @totals.get_or_insert(line.header.flow(), Total {})
-  total.packets += line.packets
-  total.bytes += line.bytes
+  add_to_flow(edit @totals, line.header.flow(), line.total())
   @line_counts[interface] = line.number
   @counted = proof_only(@counted + [Entry { interface, line }])
   :counted

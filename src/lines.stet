@@ -15,6 +15,7 @@
 import addr { Endpoint }
 import ./flow { Header, Protocol }
 import ./sampling { Rate, Sampler }
+import ./total { Total }
 
 // The longest valid line, with two IPv6 endpoints and the largest numbers, is well below this.
 pub const max_line_bytes = 512
@@ -28,6 +29,8 @@ pub data Setup { sampler: Sampler, first_number: LineNumber }
 
 // The traffic that went one way in one batch. It isn't a running total.
 pub data FlowLine { number: LineNumber, header: Header, packets: Count, bytes: Count }
+
+pub fn FlowLine.total(self) -> Total { Total { packets: @packets, bytes: @bytes } }
 
 pub type Message =
   | ready(Moment)  // The child has been capturing since then.

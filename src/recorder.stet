@@ -2,9 +2,9 @@
 import ./coverage { Gap }
 import ./flow { Flow }
 import ./history { Record, TimeSlice }
-import ./ledger { Total }
 import ./lines { FlowLine }
 import ./span { Span }
+import ./total { Total, add_to_flow }
 
 pub type Recorder {
   finished: List<Record> = [],
@@ -43,7 +43,7 @@ pub fn Recorder.new() -> Recorder {
 }
 
 pub fn Recorder.count(edit self, line: FlowLine) {
-  add(edit @unconfirmed, line.header.flow(), Total { packets: line.packets, bytes: line.bytes })
+  add_to_flow(edit @unconfirmed, line.header.flow(), line.total())
 }
 
 // The lines since the last confirmed time are all the traffic of this batch.
@@ -113,12 +113,6 @@ fn add_all(edit totals: Map<Flow, Total>, more: Map<Flow, Total>) {
           + if _rest.has(other) { 0 } else { amount(more, other, measure) }
     }
 
-    add(edit totals, flow, total)
+    add_to_flow(edit totals, flow, total)
   }
-}
-
-fn add(edit totals: Map<Flow, Total>, flow: Flow, more: Total) {
-  edit total = totals.get_or_insert(flow, Total {})
-  total.packets += more.packets
-  total.bytes += more.bytes
 }

@@ -4,11 +4,12 @@ import time
 import unicode
 import ./coverage { Gap }
 import ./flow { Flow }
-import ./ledger { Ledger, Total }
+import ./ledger { Ledger }
 import ./sampling { Rate }
 import ./shard { Shard }
 import ./summary { EarlierSlice, Summary }
 import ./timeline { ListedGap }
+import ./total { Total }
 
 // This has the rate and not the Sampler, so that the key can't reach a report.
 pub data Heading { stage: Stage, started: Moment, now: Moment, rate: Rate }

@@ -1,10 +1,10 @@
 import system { FakeLog }
 import ./coverage { Gap }
 import ./history
-import ./ledger { Total }
 import ./samples { at, flow, span }
 import ./summary { Query, Summary }
 import ./timeline { ListedGap, Window }
+import ./total { Total }
 
 with Log = FakeLog.new()
 

@@ -1,8 +1,8 @@
 // Adds up one window of a history, a line at a time, and keeps nothing of the rest.
 import ./flow { Flow }
 import ./history { InterfaceSpan, Line }
-import ./ledger { Total }
 import ./timeline { Timeline, Window }
+import ./total { Total }
 
 pub data Query { window: Window, interface: Text? = none }
 
@@ -143,8 +143,5 @@ fn Summary.timeline(edit self, interface: Str) -> edit Timeline {
 }
 
 fn add_to(edit total: Total, more: Total) {
-  total = Total {
-    packets: total.packets.checked_add(more.packets) else fail LineProblem.too_large,
-    bytes: total.bytes.checked_add(more.bytes) else fail LineProblem.too_large,
-  }
+  total = total.checked_add(more) else fail LineProblem.too_large
 }
