@@ -17,6 +17,7 @@ import ./log { Backlog, ErrorStream, QueuedLog, StandardError }
 import ./report
 import ./report_file { IsHistory }
 import ./sampling { Rate, Sampler, SecretKey }
+import ./saver { SaveOptions }
 import ./summary { Query }
 import ./supervisor
 import ./timeline { Window }
@@ -132,9 +133,11 @@ fn supervise(interfaces: List<Text>, given: RunOptions) -> u8 {
     sampler: Sampler { key, rate: given.rate },
     simulation: given.simulated.simulation(),
     duration: given.duration else forever,
-    report_file: given.report?.path(),
-    history_file: given.history?.path(),
-    save_interval: given.save_every,
+    saves: SaveOptions {
+      report_file: given.report?.path(),
+      history_file: given.history?.path(),
+      interval: given.save_every,
+    },
   }
 
   outcome = sockets.receive_signals(stop_signals, signals => {

@@ -1,4 +1,5 @@
 // The event loop. It owns the children, the shards and the ledger, so nothing is shared.
+// It hands its reports and the shards' records to a Saver, which has the files.
 import children { Children }
 import exec { any_argument }
 import io
@@ -6,13 +7,12 @@ import sockets { SignalQueue }
 import tasks
 import ./capture { Simulation }
 import ./coverage { Cause }
-import ./history { Sampling }
-import ./history_writer { HistoryWriter }
 import ./ledger { Ledger }
 import ./lines { Setup }
 import ./report { Heading, Stage }
 import ./report_file
 import ./sampling { Sampler }
+import ./saver { SaveOptions, Saver }
 import ./shard { Shard }
 
 // How long a child has to write its last batch, once it's asked to stop.
@@ -23,9 +23,7 @@ pub data Options {
   sampler: Sampler,
   simulation: Simulation,
   duration: Duration,
-  report_file: Path?,
-  history_file: Path? = none,
-  save_interval: Duration,
+  saves: SaveOptions,
 }
 
 // The final report is worth printing even if it couldn't be saved.
@@ -37,8 +35,7 @@ type Supervisor {
   shards: List<Shard>,
   processes: Children<Int>,  // A child's key is the index of its shard.
   ledger: Ledger,
-  history: HistoryWriter?,
-  next_save: MonotonicTime,
+  saver: Saver,
   is_stopping: Bool = false,
 }
   // Nothing is forgotten: no counted line, no interface and no closed gap.
@@ -66,7 +63,7 @@ pub fn run(options: Options, signals: SignalQueue) -> Outcome {
   claim Ledger.new.calls.size <= 1
 
   // Records only leave a shard to be saved.
-  claim never uses Shard.take_records except [Supervisor.try_to_save_history]
+  claim never uses Shard.take_records except [Saver.try_to_save_history]
 
   // Each report has the interfaces that were asked for, and is saved whole.
   claim before Supervisor.report(supervisor, _, _) {
@@ -104,9 +101,8 @@ pub fn run(options: Options, signals: SignalQueue) -> Outcome {
   claim before Shard.child_ended(now: time) { last Clock.monotonic returned time }
   claim never uses Shard.check_silence except [Supervisor.kill_faulty_children]
 
-  if options.report_file is some(file) { _ = report_file.check(file) }
-  writer = open_history(options)
-  keeps_history = writer is not none
+  saver = Saver.open(options.saves, options.sampler)
+  keeps_history = saver.keeps_history()
   started = Clock.now()
   now = Clock.monotonic()
   var supervisor = Supervisor {
@@ -115,40 +111,13 @@ pub fn run(options: Options, signals: SignalQueue) -> Outcome {
     shards: options.interfaces.map(interface => Shard.new(interface, started, now, keeps_history)),
     processes: Children<Int>.new(lines.max_line_bytes),
     ledger: Ledger.new(),
-    history: writer,
-    next_save: if options.report_file is none and not keeps_history {
-      MonotonicTime.distant_future()
-    } else {
-      now + options.save_interval
-    },
+    saver,
   }
 
   supervisor.make_first_save()
   supervisor.supervise(now + options.duration, signals)
   supervisor.stop_children()
-  ended = Clock.now()
-  has_saved_history = supervisor.try_to_save_history(run_end: ended)
-  final_report = supervisor.report(:final, ended)
-  has_saved_report = supervisor.try_to_save(final_report)
-  Outcome { save_failed: not (has_saved_history and has_saved_report), report: final_report }
-}
-
-fn open_history(options: Options) -> HistoryWriter? {
-  sampling = Sampling { rate: options.sampler.rate, key_word: options.sampler.key.word() }
-  HistoryWriter.open(try options.history_file, sampling, options.report_file)
-}
-
-// Saving the report can't be undone, so it's the last step that may refuse the run. Only after it
-// does the history lose its unfinished end.
-fn Supervisor.make_first_save(edit self) {
-  if @options.report_file is some(file) {
-    report_file.save(file, @report(:interim, Clock.now())) catch e {
-      if edit @history is some(writer) { writer.give_up() }
-      fail e
-    }
-  }
-
-  _ = @try_to_save_history(run_end: none)
+  supervisor.make_last_save()
 }
 
 fn Supervisor.supervise(edit self, end: MonotonicTime, signals: SignalQueue) {
@@ -171,7 +140,7 @@ fn Supervisor.supervise(edit self, end: MonotonicTime, signals: SignalQueue) {
 fn Supervisor.next_deadline(self) -> MonotonicTime {
   claim every shard in @shards { result <= shard.deadline() }
 
-  var deadline = @next_save
+  var deadline = @saver.next_save
   for shard in @shards { deadline = min(deadline, shard.deadline()) }
   deadline
 }
@@ -344,45 +313,28 @@ fn Supervisor.stop_children(edit self) {
   }
 }
 
+// The report comes first, since it may still refuse the run.
+fn Supervisor.make_first_save(edit self) {
+  if @saver.keeps_report() { @saver.save_first_report(@report(:interim, Clock.now())) }
+  _ = @saver.try_to_save_history(edit @shards, run_end: none)
+}
+
 fn Supervisor.save_if_due(edit self) {
-  if Clock.monotonic() < @next_save { return }
-  _ = @try_to_save_history(run_end: none)
-  if @options.report_file is not none { _ = @try_to_save(@report(:interim, Clock.now())) }
-
-  // The interval starts now, so that a slow save leaves time to read from the children.
-  @next_save = Clock.monotonic() + @options.save_interval
-}
-
-// Logs a failure and returns false. Capture goes on, since the next save will have everything.
-fn Supervisor.try_to_save(self, text: Str) -> Bool {
-  file = @options.report_file else return true
-  report_file.save(file, text) catch e {
-    Log.line("flowsup: the report wasn't saved: {e}")
-    return false
+  if not @saver.is_due() { return }
+  _ = @saver.try_to_save_history(edit @shards, run_end: none)
+  if @saver.keeps_report() {
+    _ = @saver.try_to_save_report(@report(:interim, Clock.now()))
   }
 
-  true
+  @saver.schedule_next_save()
 }
 
-// Logs a failure and returns false. What wasn't saved is kept for the next time.
-fn Supervisor.try_to_save_history(edit self, run_end: Moment?) -> Bool {
-  edit writer = @history else return true
-  {
-    // While saves fail, the shards keep adding to their slices, which takes less memory.
-    writer.flush()
-    var text = ""
-    for edit shard in @shards {
-      for record in shard.take_records(run_end) { text.add(record.text(shard.interface)) }
-    }
-
-    writer.add(text)
-    writer.flush()
-  } catch e {
-    Log.line("flowsup: the history wasn't saved: {e}")
-    return false
-  }
-
-  true
+fn Supervisor.make_last_save(edit self) -> Outcome {
+  ended = Clock.now()
+  has_saved_history = @saver.try_to_save_history(edit @shards, run_end: ended)
+  final_report = @report(:final, ended)
+  has_saved_report = @saver.try_to_save_report(final_report)
+  Outcome { save_failed: not (has_saved_history and has_saved_report), report: final_report }
 }
 
 fn Supervisor.report(self, stage: Stage, now: Moment) -> Text {

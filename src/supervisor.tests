@@ -25,8 +25,7 @@ fn run_for(
       crash_every: none,
     },
     duration,
-    report_file: none,
-    save_interval: 1s,
+    saves: SaveOptions { report_file: none, history_file: none, interval: 1s },
   }
 
   sockets.receive_signals([:term], signals => run(options, signals)).report
