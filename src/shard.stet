@@ -181,18 +181,15 @@ fn Shard.handle(edit self, edit ledger: Ledger, message: Message) {
       @resume(ready)
       @is_mid_batch = false
     }
-    :until(until) | :jumped(until) if is_capturing => {
-      if message is :jumped(_) {
-        @record_gap(:clock_jumped)
-        @resume(until)
-      } else {
-        if edit @recorder is some(recorder) { recorder.confirm(Span(@coverage.until, until)) }
-
-        @coverage.confirm(until)
-      }
-
-      @is_mid_batch = false
-      @failures = 0
+    :until(until) if is_capturing => {
+      if edit @recorder is some(recorder) { recorder.confirm(Span(@coverage.until, until)) }
+      @coverage.confirm(until)
+      @complete_batch()
+    }
+    :jumped(until) if is_capturing => {
+      @record_gap(:clock_jumped)
+      @resume(until)
+      @complete_batch()
     }
     :flow(line) if is_capturing => {
       match ledger.add(@interface, line) {
@@ -205,6 +202,13 @@ fn Shard.handle(edit self, edit ledger: Ledger, message: Message) {
     }
     :ready(_) | :until(_) | :jumped(_) | :flow(_) => @abandon(:bad_line)
   }
+}
+
+fn Shard.complete_batch(edit self) {
+  proved require if @recorder is some(kept) { kept.unconfirmed.is_empty() }
+
+  @is_mid_batch = false
+  @failures = 0
 }
 
 // Returns when this shard will need attention, if its child neither writes nor exits.
