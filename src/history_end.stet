@@ -2,6 +2,7 @@
 // follows it is a slice or a line that a run is still writing, or that a kill or a power cut left.
 import io
 import ./history
+import ./history_file
 
 // A run syncs at least this often, so a power cut can only damage this much at the end of the file.
 pub const max_unsynced_bytes = 1 << 20
@@ -38,16 +39,6 @@ pub fn is_between_records(file: io.File, end: Size) -> Bool {
   start == 0 or parsed_line_at(file, start) is some(:end | :gap(_, _))
 }
 
-// Returns true if a run that was cut short as it started a history could have left this file.
-pub fn has_only_unfinished_first_line(file: io.File) -> Bool {
-  if file.size() > history.max_first_line_bytes { return false }
-
-  // A power cut may leave zeros in place of what was written.
-  contents = file.read_all()
-  written = contents[..contents.find_or_end(0)]
-  contents[written.size..].all(byte => byte == 0) and history.begins_first_line(written)
-}
-
 // Returns the start of the last line that has one of these openings before `end`, or else 0.
 fn last_line_start(file: io.File, end: Size, openings: [Str]) -> Size {
   overlap = openings.map(opening => opening.size).max() else 0
@@ -68,17 +59,7 @@ fn last_line_start(file: io.File, end: Size, openings: [Str]) -> Size {
 }
 
 fn parsed_line_at(file: io.File, start: Size) -> history.Line? {
-  history.parse_line(try line_at(file, start))
-}
-
-pub fn line_at(file: io.File, start: Size) -> List<u8>? {
-  var reader = file.reader(start)
-  next_line(edit reader)
-}
-
-// Returns the next line without its newline, or none if there's no more or it's too long.
-pub fn next_line(edit reader: io.Reader) -> List<u8>? {
-  reader.read_until('\n', history.max_line_bytes) catch io.Error { reason: :too_large, .. } { none }
+  history.parse_line(try history_file.line_at(file, start))
 }
 
 // Fails with `busy`, as a Reader does, if the file has become shorter.

@@ -2,6 +2,7 @@
 import io
 import ./history
 import ./history_end
+import ./history_file
 import ./history_parts { Beginnings, FileId, Part }
 import ./sampling { Rate }
 import ./summary { LineProblem, Query, Summary }
@@ -12,8 +13,8 @@ const max_retries = 10
 
 pub data BadLine { file: Text, number: Int, problem: LineProblem }
 
-// A file without its unfinished end. It's unused if a run would start a history in it afresh.
-type SavedFile { file: io.File, id: FileId, size: Size, is_unused: Bool }
+// A file without its unfinished end.
+type SavedFile { file: io.File, id: FileId, size: Size, starts_afresh: Bool }
 
 pub fn summarize(paths: [Path], query: Query) -> (Rate, Summary) {
   require not paths.is_empty()
@@ -47,7 +48,7 @@ fn summarize_saved(paths: [Path], query: Query) -> (Rate, Summary) {
   var used = List<Path>(), parts = List<Part>()
   for path in paths {
     saved = SavedFile.open(path)
-    if saved.is_unused { continue }
+    if saved.starts_afresh { continue }
     used.push(path)
     parts.push(saved.part())
   }
@@ -58,7 +59,7 @@ fn summarize_saved(paths: [Path], query: Query) -> (Rate, Summary) {
   var summary = Summary.new(query)
   for at in history_parts.reading_order(parts) {
     saved = SavedFile.open(used[at])
-    if saved.is_unused or saved.part() != parts[at] { fail saved.file.error(:busy) }
+    if saved.starts_afresh or saved.part() != parts[at] { fail saved.file.error(:busy) }
     saved.add_to(edit summary, parts[at], beginnings)
   }
 
@@ -72,19 +73,19 @@ fn SavedFile.open(path: Path) -> SavedFile {
   if stat.kind is not :file | :folder { fail file.error(:not_file) }
 
   // This comes first, or a first line that a run wrote in between would look malformed.
-  is_unused = history_end.has_only_unfinished_first_line(file)
+  starts_afresh = history_file.starts_afresh(file)
   size = history_end.saved_size(file)
-  SavedFile { file, id: FileId { device: stat.device, inode: stat.inode }, size, is_unused }
+  SavedFile { file, id: FileId { device: stat.device, inode: stat.inode }, size, starts_afresh }
 }
 
 fn SavedFile.part(self) -> Part {
   var reader = @file.reader(max_bytes: @size)
-  first_line = history_end.next_line(edit reader) else fail @bad_line(1)
+  first_line = history_file.next_line(edit reader) else fail @bad_line(1)
   sampling = history.parse_first_line(first_line) else fail @bad_line(1)
   part = Part { file: @file.name, id: @id, sampling, first: none }
   if reader.fill(1) == 0 { return part }
 
-  second_line = history_end.next_line(edit reader) else fail @bad_line(2)
+  second_line = history_file.next_line(edit reader) else fail @bad_line(2)
   line = history.parse_line(second_line) else fail @bad_line(2)
   Part { ..part, first: line.interface_span() else fail @bad_line(2) }
 }
@@ -101,10 +102,10 @@ fn SavedFile.add_to(self, edit summary: Summary, part: Part, beginnings: Beginni
   }
 
   var reader = @file.reader(max_bytes: @size), number = 2
-  _ = history_end.next_line(edit reader)  // `part` has checked the first line.
+  _ = history_file.next_line(edit reader)  // `part` has checked the first line.
   {
     while reader.fill(1) > 0 {
-      text = history_end.next_line(edit reader) else fail LineProblem.malformed
+      text = history_file.next_line(edit reader) else fail LineProblem.malformed
       line = history.parse_line(text) else fail LineProblem.malformed
       if line.interface_span() is some(record) { beginnings.refuse_copy(part, record) }
       summary.add(line)

@@ -3,6 +3,7 @@
 import io
 import ./history { Sampling }
 import ./history_end
+import ./history_file
 
 pub type Refusal =
   | not_a_history
@@ -76,13 +77,13 @@ fn HistoryWriter.prepare(edit self, sampling: Sampling, report_file: Path?) {
   @saved_size = history_end.saved_size(@file)
   if @saved_size > 0 { return check_saved(@file, @saved_size, sampling) }
 
-  if not history_end.has_only_unfinished_first_line(@file) { fail Refusal.not_a_history }
+  if not history_file.starts_afresh(@file) { fail Refusal.not_a_history }
   @add(sampling.line())
   if @origin is not :written { @flush() }
 }
 
 fn check_saved(file: io.File, size: Size, sampling: Sampling) {
-  first_line = history_end.line_at(file, 0) else fail Refusal.not_a_history
+  first_line = history_file.line_at(file, 0) else fail Refusal.not_a_history
   found = history.parse_first_line(first_line) else fail Refusal.not_a_history
   if found.rate != sampling.rate { fail Refusal.other_rate(found.rate) }
   if found.key_word != sampling.key_word { fail Refusal.other_key }

@@ -1,7 +1,7 @@
 // Saves a run's report, but never in the place of a history.
 import io
 import ./history
-import ./history_end
+import ./history_file
 
 pub data IsHistory { file: Text }
 
@@ -36,8 +36,8 @@ pub fn check(path: Path) -> io.File? {
   if io.stat(path)?.kind is not some(:file) { return none }
 
   file = io.open(path)
-  is_unused = history_end.has_only_unfinished_first_line(file)
-  if is_unused {
+  starts_afresh = history_file.starts_afresh(file)
+  if starts_afresh {
     file.lock(wait: 0s, shared: true) catch io.Error { reason: :busy, .. } {
       fail IsHistory { file: file.name }
     }
@@ -47,5 +47,5 @@ pub fn check(path: Path) -> io.File? {
     fail IsHistory { file: file.name }
   }
 
-  if is_unused { file } else { none }
+  if starts_afresh { file } else { none }
 }

@@ -175,12 +175,12 @@ test "a history that another run is adding to is refused, and that run goes on" 
   })
 }
 
-type Unused = missing | empty | link_to_missing
+type FreshFile = missing | empty | link_to_missing
 
-test "however two runs meet on an unused file, a history that one of them saved is kept" {
+test "however two runs meet on a fresh file, a history that one of them saved is kept" {
   set_time_limit(120s)
   on_machine(() => {
-    match each(Unused.all) {
+    match each(FreshFile.all) {
       :missing => {}
       :empty => write_file("file", "")
       :link_to_missing => main_host().run_function(() => file_details.make_symlink("far", "file"))

@@ -327,16 +327,16 @@ test "files that overlap in another way are reported, as is a copy of an unfinis
   })
 }
 
-const unused: Files = [("empty.txt", ""), ("begun.txt", "flowsup hist")]
+const started_afresh: Files = [("empty.txt", ""), ("begun.txt", "flowsup hist")]
 
 test "a file that's empty or cut short in its first line adds nothing beside others" {
-  with_files(unused + [("jan07.txt", original)], () => {
+  with_files(started_afresh + [("jan07.txt", original)], () => {
     expect report("empty.txt jan07.txt begun.txt") == report("jan07.txt")
   })
 }
 
-test "if all of the files are like that, the first is refused" {
-  with_files(unused, () => {
+test "if all of the files would be started afresh, the first is refused" {
+  with_files(started_afresh, () => {
     expect refusal("empty.txt begun.txt")
       == "flowsup: empty.txt: line 1 of the history is malformed\n"
   })
