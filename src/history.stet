@@ -12,7 +12,7 @@ import addr
 import time
 import ./coverage { Gap }
 import ./flow { Flow, Header, Protocol }
-import ./sampling { Rate }
+import ./sampling { Rate, key_word_size }
 import ./span { Span }
 import ./total { Total }
 
@@ -22,9 +22,8 @@ pub const opening = "flowsup history "
 // Linux limits to 128 KiB, so a run's lines are all shorter.
 pub const max_line_bytes = 1 << 20
 
-// This is what a run writes for the largest rate.
-pub const max_first_line_bytes =
-  Sampling { rate: Int.max_value(), key_word: "9f3c0a71" }.line().size
+// The longest that a run writes has the largest rate, a space, a key's word and a newline.
+pub const max_first_line_bytes = opening.size + "{Int.max_value()}".size + 1 + key_word_size + 1
 
 // All of a history's runs have to sample the same flows.
 pub data Sampling { rate: Rate, key_word: Text }
@@ -68,12 +67,20 @@ fn span_text(span: Span) -> Text { "{time.format_ms(span.start)} {time.format_ms
 
 pub fn parse_first_line(line: [u8]) -> Sampling? {
   ["flowsup", "history", rate, key_word] = (try line.utf8()).split(' ').list() else return none
-  Sampling { rate: try Rate.of(try rate.parse_digits(10)), key_word: try parse_word(key_word) }
+  Sampling { rate: try parse_rate(rate), key_word: try parse_word(key_word) }
 }
 
+// Returns true if the text is a first line that's cut short anywhere before its newline.
 pub fn begins_first_line(text: [u8]) -> Bool {
-  opening.bytes.starts_with(text)
-    or ["word", " word"].any(rest => parse_first_line(concat([text, rest])) is not none)
+  if opening.bytes.starts_with(text) { return true }
+  some(rest) = text.strip_prefix(opening)?.utf8() else return false
+
+  // The first digits of a rate are a rate too, and likewise for a word.
+  (rate, key_word) = rest.cut(' ')
+  parse_rate(rate) is not none and match key_word {
+    some(begun) => begun.is_empty() or is_one_word(begun)
+    none => true
+  }
 }
 
 pub fn parse_line(line: [u8]) -> Line? {
@@ -105,6 +112,8 @@ pub fn parse_line(line: [u8]) -> Line? {
 pub fn is_one_word(name: Str) -> Bool {
   not name.is_empty() and name.chars.all(c => not c.is_space() and not c.is_unsafe_to_print())
 }
+
+fn parse_rate(digits: Str) -> Rate? { Rate.of(try digits.parse_digits(10)) }
 
 fn parse_word(text: Str) -> Text? {
   if is_one_word(text) { text } else { none }

@@ -1,5 +1,5 @@
 import ./coverage { Cause }
-import ./samples { span, tcp }
+import ./samples { span, tcp, test_key }
 
 const times = "1970-01-01T00:00:01.000Z 1970-01-01T00:00:02.500Z"
 
@@ -38,6 +38,32 @@ test "a first line has a rate and one word" {
   expect parse_first_line("flowsup history 1 k") == Sampling { rate: 1, key_word: "k" }
   for rest in ["", " 4", " 4 ", " 0 k", " +4 k", " 4 k k", " 4 k\r"] {
     expect parse_first_line("flowsup history{rest}") is none
+  }
+}
+
+test "the longest first line that a run writes is just at the limit" {
+  expect Sampling { rate: Int.max_value(), key_word: test_key.word() }.line().size
+    == max_first_line_bytes
+}
+
+test "a text begins a first line just if more of the opening, or a word, would go on to one" {
+  line: Text = each(
+    "flowsup history 10 0b7e55d2 more",
+    "flowsup history 007 é\u{1b}",
+    "flowsup history  k",
+    "flowsup history 4  k",
+    "flowsup history +4 k",
+    "flowsup history 4x k",
+    "flowsup history 4 k\nend",
+    "flowsup history 92233720368547758070 k",
+    "flowsup  history 4 k",
+  )
+
+  for size in 0..=line.size {
+    text = line.bytes[..size]
+    can_go_on = opening.bytes.starts_with(text)
+      or ["word", " word"].any(rest => parse_first_line(concat([text, rest])) is not none)
+    expect begins_first_line(text) == can_go_on
   }
 }
 

@@ -32,9 +32,13 @@ pub fn SecretKey.hex(self) -> Text {
   codec.hex(@bytes)
 }
 
+pub const key_word_size = 8
+
 // A word that tells keys apart. It's a hash, so it doesn't give the key away, and it says nothing
 // of any flow's hash, whose input begins with a 4 or a 16.
-pub fn SecretKey.word(self) -> Text { u32.wrap(siphash.siphash(@bytes, "flowsup history")).hex(8) }
+pub fn SecretKey.word(self) -> Text {
+  u32.wrap(siphash.siphash(@bytes, "flowsup history")).hex(key_word_size)
+}
 
 pub fn Sampler.keeps(self, header: Header) -> Bool uses nothing {
   claim if @rate == 1 { result }
