@@ -4,8 +4,13 @@ import ./history { InterfaceSpan, Sampling }
 // This is the same under each of a file's names.
 pub data FileId { device: Int, inode: Int }
 
-// One file of a history, and its first slice or gap, if it has one.
-pub data Part { file: Text, id: FileId, sampling: Sampling, first: InterfaceSpan? }
+// One file of a history, and its first slice or gap, if it has one. `file` names it in a message.
+pub data Part { path: Path, file: Text, id: FileId, sampling: Sampling, first: InterfaceSpan? }
+
+// Compares all but the paths, which have no `==`.
+pub fn Part.is_like(self, other: Part) -> Bool {
+  @file == other.file and @id == other.id and @sampling == other.sampling and @first == other.first
+}
 
 fn Part.start(self) -> Moment? { @first.map(record => record.span.start) }
 

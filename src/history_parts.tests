@@ -14,6 +14,7 @@ fn starting_at(times: [Int?]) -> List<Part> {
 
 fn sampled(file: Str, rate: Rate, key_word: Str) -> Part {
   Part {
+    path: "./{file}",
     file,
     id: FileId { device: 1, inode: 1 },
     sampling: Sampling { rate, key_word },

@@ -14,7 +14,7 @@ const max_retries = 10
 pub data BadLine { file: Text, number: Int, problem: LineProblem }
 
 // A file without its unfinished end.
-type SavedFile { file: io.File, id: FileId, size: Size, starts_afresh: Bool }
+type SavedFile { path: Path, file: io.File, id: FileId, size: Size, starts_afresh: Bool }
 
 pub fn summarize(paths: [Path], query: Query) -> (Rate, Summary) {
   require not paths.is_empty()
@@ -45,26 +45,36 @@ fn summarize_saved(paths: [Path], query: Query) -> (Rate, Summary) {
       and identical(searched, made)
   }
 
-  var used = List<Path>(), parts = List<Part>()
-  for path in paths {
-    saved = SavedFile.open(path)
-    if saved.starts_afresh { continue }
-    used.push(path)
-    parts.push(saved.part())
-  }
-
-  if parts.is_empty() { fail SavedFile.open(paths[0]).bad_line(1) }
+  parts = survey(paths)
   sampling = history_parts.shared_sampling(parts)
   beginnings = Beginnings.new(parts)
   var summary = Summary.new(query)
   for at in history_parts.reading_order(parts) {
-    saved = SavedFile.open(used[at])
-    if saved.starts_afresh or saved.part() != parts[at] { fail saved.file.error(:busy) }
-    saved.add_to(edit summary, parts[at], beginnings)
+    SavedFile.reopen(parts[at]).add_to(edit summary, parts[at], beginnings)
   }
 
   summary.finish()
   (sampling.rate, summary)
+}
+
+// Reads how each file begins, and passes over any that a run would start afresh. Fails if that
+// leaves none.
+fn survey(paths: [Path]) -> List<Part> {
+  var parts = List<Part>()
+  for path in paths {
+    saved = SavedFile.open(path)
+    if not saved.starts_afresh { parts.push(saved.part()) }
+  }
+
+  if parts.is_empty() { fail SavedFile.open(paths[0]).bad_line(1) }
+  parts
+}
+
+// Fails with `busy` if the file is no longer the one that was surveyed.
+fn SavedFile.reopen(part: Part) -> SavedFile {
+  saved = SavedFile.open(part.path)
+  if saved.starts_afresh or not saved.part().is_like(part) { fail saved.file.error(:busy) }
+  saved
 }
 
 fn SavedFile.open(path: Path) -> SavedFile {
@@ -75,14 +85,20 @@ fn SavedFile.open(path: Path) -> SavedFile {
   // This comes first, or a first line that a run wrote in between would look malformed.
   starts_afresh = history_file.starts_afresh(file)
   size = history_end.saved_size(file)
-  SavedFile { file, id: FileId { device: stat.device, inode: stat.inode }, size, starts_afresh }
+  SavedFile {
+    path,
+    file,
+    id: FileId { device: stat.device, inode: stat.inode },
+    size,
+    starts_afresh,
+  }
 }
 
 fn SavedFile.part(self) -> Part {
   var reader = @file.reader(max_bytes: @size)
   first_line = history_file.next_line(edit reader) else fail @bad_line(1)
   sampling = history.parse_first_line(first_line) else fail @bad_line(1)
-  part = Part { file: @file.name, id: @id, sampling, first: none }
+  part = Part { path: @path, file: @file.name, id: @id, sampling, first: none }
   if reader.fill(1) == 0 { return part }
 
   second_line = history_file.next_line(edit reader) else fail @bad_line(2)
