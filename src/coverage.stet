@@ -1,19 +1,6 @@
 // How far a run has captured one interface's traffic, and the gaps on the way.
+import ./gap { Cause, Gap }
 import ./span { Span }
-
-pub type Cause =
-  | exited(code: Int)
-  | killed(signal: Int)
-  | not_started(reason: Text)
-  | went_silent
-  | bad_line
-  | missing_lines
-  | did_not_stop
-  | unfinished_batch
-  | clock_jumped
-
-// It's reported even if it ends before it starts.
-pub data Gap { span: Span, cause: Cause }
 
 pub type State =
   | starting  // The first child isn't ready yet.
@@ -108,18 +95,4 @@ pub fn Coverage.gaps(self, now: Moment) -> List<Gap> {
 
   :down(cause) = @state else return @closed_gaps
   @closed_gaps + [Gap { span: Span(@until, now), cause }]
-}
-
-pub fn Cause.describe(self) -> Text {
-  match self {
-    :exited(code) => "exited with code {code}"
-    :killed(signal) => "killed by signal {signal}"
-    :not_started(reason) => "couldn't start: {reason}"
-    :went_silent => "went silent"
-    :bad_line => "wrote a bad line"
-    :missing_lines => "skipped a line number"
-    :did_not_stop => "didn't stop in time"
-    :unfinished_batch => "left its last batch unfinished"
-    :clock_jumped => "the clock jumped"
-  }
 }

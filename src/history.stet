@@ -10,8 +10,8 @@
 //     gap INTERFACE START END CAUSE
 import addr
 import time
-import ./coverage { Gap }
 import ./flow { Flow, Header, Protocol }
+import ./gap { Gap }
 import ./sampling { Rate, key_word_size }
 import ./span { Span }
 import ./total { Total }

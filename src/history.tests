@@ -1,4 +1,4 @@
-import ./coverage { Cause }
+import ./gap { Cause }
 import ./samples { span, tcp, test_key }
 
 const times = "1970-01-01T00:00:01.000Z 1970-01-01T00:00:02.500Z"

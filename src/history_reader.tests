@@ -1,9 +1,9 @@
 import system { FakeDisk }
 import time
+import ./history_report
 import ./history_samples {
   Ms, Name, Port, first_line, flow_line, gap_line, query_of, slice_line, slice_of,
 }
-import ./report
 import ./samples { at, rows_of }
 import ./timeline { Window }
 
@@ -82,7 +82,7 @@ fn Archive.records(self) -> Text { @entries.map(entry => entry.text()).join("") 
 
 fn report_on(paths: [Path], query: Query) -> Text {
   (rate, summary) = summarize(paths, query)
-  report.render_history(rate, summary, none)
+  history_report.render(rate, summary, none)
 }
 
 // Returns the files' paths. Each file's name ends with its position.

@@ -11,10 +11,10 @@ import ./capture { CrashInterval, Simulation }
 import ./history
 import ./history_parts { Copied, Mismatch }
 import ./history_reader { BadLine }
+import ./history_report
 import ./history_writer { Refusal }
 import ./lines { Setup }
 import ./log { Backlog, ErrorStream, QueuedLog, StandardError }
-import ./report
 import ./report_file { IsHistory }
 import ./sampling { Rate, Sampler, SecretKey }
 import ./saver { SaveOptions }
@@ -183,7 +183,7 @@ fn report_on_history(paths: [Path], given: ReportOptions) -> u8 {
     return io.report(2, "flowsup: the history has no interface {name}")
   }
 
-  io.write_stdout(report.render_history(rate, summary, given.top)) catch e {
+  io.write_stdout(history_report.render(rate, summary, given.top)) catch e {
     return io.report(1, "flowsup: the report wasn't printed: {e}")
   }
 

@@ -1,6 +1,6 @@
 // Cuts one interface's counted lines into slices, and keeps them and its gaps until the next save.
-import ./coverage { Gap }
 import ./flow { Flow }
+import ./gap { Gap }
 import ./history { Record, TimeSlice }
 import ./lines { FlowLine }
 import ./span { Span }

@@ -3,8 +3,9 @@
 import backoff
 import system
 import time
-import ./coverage { Cause, Coverage, Gap }
+import ./coverage { Coverage }
 import ./flow { Flow }
+import ./gap { Cause, Gap }
 import ./history { Record }
 import ./ledger { Ledger }
 import ./lines { Count, Message }

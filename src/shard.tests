@@ -1,9 +1,9 @@
 import system { FakeLog }
-import ./coverage { Gap }
+import ./gap { ListedGap }
 import ./history
 import ./samples { at, flow, span }
 import ./summary { Query, Summary }
-import ./timeline { ListedGap, Window }
+import ./timeline { Window }
 import ./total { Total }
 
 with Log = FakeLog.new()

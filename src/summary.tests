@@ -1,7 +1,7 @@
 // Compares summaries with a plain model, which holds the whole history and works from its rules.
+import ./gap { ListedGap }
 import ./history_samples { Ms, Name, Port, query_of }
 import ./samples { at, span, tcp }
-import ./timeline { ListedGap }
 
 type Kind = slice(List<(Port, u8)>) | gap
 data Entry { interface: Name, start: Ms, end: Ms, kind: Kind }

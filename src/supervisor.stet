@@ -6,11 +6,12 @@ import io
 import sockets { SignalQueue }
 import tasks
 import ./capture { Simulation }
-import ./coverage { Cause }
+import ./coverage
+import ./gap { Cause }
 import ./ledger { Ledger }
 import ./lines { Setup }
-import ./report { Heading, Stage }
 import ./report_file
+import ./run_report { Heading, Stage }
 import ./sampling { Sampler }
 import ./saver { SaveOptions, Saver }
 import ./shard { Shard }
@@ -339,12 +340,12 @@ fn Supervisor.make_last_save(edit self) -> Outcome {
 
 fn Supervisor.report(self, stage: Stage, now: Moment) -> Text {
   // It shows every interface.
-  claim result == report.render(
+  claim result == run_report.render(
     Heading { stage, started: @started, now, rate: @options.sampler.rate },
     @ledger,
     @shards,
   )
 
   heading = Heading { stage, started: @started, now, rate: @options.sampler.rate }
-  report.render(heading, @ledger, @shards)
+  run_report.render(heading, @ledger, @shards)
 }

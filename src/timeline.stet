@@ -1,4 +1,5 @@
 // What a window shows of one interface's time: how far it reaches, and the gaps on the way.
+import ./gap { ListedGap }
 import ./span { Span }
 
 // An end that's none sets no limit.
@@ -18,8 +19,6 @@ fn Window.lists(self, gap: Span) -> Bool {
   (@from is none or @from is some(from) and from < gap.later())
     and (@to is none or @to is some(to) and gap.earlier() < to)
 }
-
-pub data ListedGap { span: Span, cause: Text }
 
 const not_recorded = "not recorded"
 

@@ -1,4 +1,5 @@
 import system { FakeLog }
+import time
 import ./samples { at, rows_of }
 
 with Log = FakeLog.new()
