@@ -34,26 +34,29 @@ pub type Timeline {
   // Time that the history lacks is never shown as captured.
   claim every time: Moment {
     if @extent is some(shown) and shown.start <= time < shown.end {
-      is_accounted_for(@slices, @gaps, time)
+      is_in_slice_either_way(@slices, time) or is_in_gap(@gaps, time)
     }
   }
 
-  // Nor does any go missing from the window, on the way to where the history has got.
+  // Nor does any of the window go missing between what's shown and where the history has got.
   claim every time: Moment {
-    if @window.has(time) and @last_end is some(end) {
-      if (@window.from is not none and time < end)
-          or (@extent is some(shown) and (shown.start <= time < end or end <= time < shown.end)) {
-        is_accounted_for(@slices, @gaps, time)
+    if @window.has(time) and @last_end is some(end) and @extent is some(shown) {
+      if shown.start <= time < end or end <= time < shown.end {
+        is_in_slice_either_way(@slices, time) or is_in_gap(@gaps, time)
       }
     }
   }
 
-  // From the window's start, a slice that runs backward is never all that covers a moment.
+  // If the window has a start, each moment from there to where the history has got is in a listed
+  // gap or a slice that runs forward.
   claim every time: Moment {
     if @window.from is not none and @window.has(time) and @last_end is some(end) and time < end {
-      is_in_slice(@slices, time) or is_in_gap(@gaps, time)
+      is_in_forward_slice(@slices, time) or is_in_gap(@gaps, time)
     }
   }
+
+  // Nothing is shown before the first slice or gap, and what's shown is never all outside the
+  // window.
   claim if @extent is some(shown) {
     @last_end is not none
       and (if @window.from is some(from) { from <= shown.end })
@@ -64,19 +67,20 @@ pub spec fn Window.has(self, time: Moment) -> Bool {
   (if @from is some(from) { from <= time }) and (if @to is some(to) { time < to })
 }
 
-spec fn is_accounted_for(slices: [Span], gaps: [ListedGap], time: Moment) -> Bool {
-  any slice in slices { is_during(slice, time) } or is_in_gap(gaps, time)
-}
-
-pub spec fn is_in_slice(slices: [Span], time: Moment) -> Bool {
+pub spec fn is_in_forward_slice(slices: [Span], time: Moment) -> Bool {
   any slice in slices { slice.start <= time < slice.end }
 }
 
-pub spec fn is_in_gap(gaps: [ListedGap], time: Moment) -> Bool {
-  any gap in gaps { is_during(gap.span, time) }
+// After a correction of the clock, a slice may run backward.
+spec fn is_in_slice_either_way(slices: [Span], time: Moment) -> Bool {
+  any slice in slices { is_between_ends(slice, time) }
 }
 
-spec fn is_during(span: Span, time: Moment) -> Bool {
+pub spec fn is_in_gap(gaps: [ListedGap], time: Moment) -> Bool {
+  any gap in gaps { is_between_ends(gap.span, time) }
+}
+
+spec fn is_between_ends(span: Span, time: Moment) -> Bool {
   span.start <= time < span.end or span.end <= time < span.start
 }
 
@@ -103,7 +107,7 @@ pub fn Timeline.finish(edit self) {
   // Each moment of a window with both ends is in a slice, or in a gap that's listed.
   claim every time: Moment {
     if @window.from is some(from) and @window.to is some(to) and from <= time < to {
-      @last_end is none or is_in_slice(@slices, time) or is_in_gap(@gaps, time)
+      @last_end is none or is_in_forward_slice(@slices, time) or is_in_gap(@gaps, time)
     }
   }
 
